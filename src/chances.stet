@@ -1,0 +1,42 @@
+// One beach's row of the forecast: a percentage for each size of surf.
+import ./surf { Surf }
+
+pub type Percent = Int where 0 <= it <= 100
+
+pub type Chances { percents: [Percent; 4] }
+  claim @percents[0] + @percents[1] + @percents[2] + @percents[3] == 100
+
+pub fn Chances.even() -> Chances { Chances { percents: [25, 25, 25, 25] } }
+
+// Takes the chances of flat, small, good and wild surf, in that order.
+pub fn Chances.from(percents: [Percent; 4]) -> Chances? {
+  if percents[0] + percents[1] + percents[2] + percents[3] != 100 { return none }
+  Chances { percents }
+}
+
+pub fn Chances.percent(self, size: Surf) -> Percent { @percents[Int(size)] }
+
+// Sets one chance, and has the others make up the difference. Those in `held` change only when the
+// rest can't make it up, so that a row can be typed one number at a time.
+pub fn Chances.set(edit self, size: Surf, percent: Percent, held: [Surf] = []) {
+  claim @percent(size) == percent
+
+  while @percent(size) < percent { @move_point(@giver(size, held), size) }
+  while @percent(size) > percent { @move_point(size, @taker(size, held)) }
+}
+
+fn Chances.giver(self, size: Surf, held: [Surf]) -> Surf {
+  givers = Surf.all.filter(other => other != size and @percent(other) > 0)
+  givers.min_by(other => (held.has(other), -@percent(other)))
+    else panic("a chance below 100 leaves some for the others")
+}
+
+fn Chances.taker(self, size: Surf, held: [Surf]) -> Surf {
+  takers = Surf.all.filter(other => other != size)
+  takers.min_by(other => (held.has(other), @percent(other))) else panic("there are other sizes")
+}
+
+fn Chances.move_point(edit self, from: Surf, to: Surf) {
+  @percents[Int(from)] -= 1
+  @percents[Int(to)] += 1
+}
