@@ -1,0 +1,66 @@
+import ./helpers { row }
+import ./weather { Swell }
+
+const habits = Habits { facing: :south, mouth: :wide, seabed: :sand, tide: :low, wind: :north }
+
+const ideal = Conditions {
+  swell: Swell { height: 20, direction: :south },
+  tide: :low,
+  wind: :north,
+}
+
+const usual_banks = 12
+
+test "direction, tide and wind each change the waves" {
+  expect habits.waves(ideal, usual_banks) == 33  // 2 m × 1.05 × 1.25 × 1.25
+  from_west = Swell { height: 20, direction: :west }
+  expect habits.waves(Conditions { ..ideal, swell: from_west }, usual_banks) == 21
+  expect habits.waves(Conditions { ..ideal, tide: :high }, usual_banks) == 16
+  expect habits.waves(Conditions { ..ideal, wind: :south }, usual_banks) == 17
+}
+
+test "no day beats the one that a beach likes" (
+  beach: Habits,
+  direction: Direction,
+  tide: Tide,
+  wind: Wind,
+  banks: Banks,
+) {
+  best = Conditions {
+    swell: Swell { height: 30, direction: beach.facing },
+    tide: beach.tide,
+    wind: beach.wind,
+  }
+
+  other = Conditions { swell: Swell { height: 30, direction }, tide, wind }
+  expect other == best or beach.waves(other, banks) < beach.waves(best, banks)
+}
+
+test "the true odds weigh each buoy" {
+  morning = Morning {
+    readings: [
+      Swell { height: 40, direction: :south },
+      Swell { height: 9, direction: :south },
+      Swell { height: 1, direction: :south },
+    ],
+    tide: :low,
+    wind: :north,
+  }
+
+  expect habits.true_odds(morning) == row(25, 0, 25, 50)
+}
+
+test "what happens was always possible by the true odds" (beach: Habits, seed: u32, banks: Banks) {
+  var rng = random.new(seed)
+  morning = Morning.draw(edit rng)
+  size = size_of(beach.waves(morning.draw_conditions(edit rng), banks))
+  expect beach.true_odds(morning).percent(size) > 0
+}
+
+test "every swell, tide and wind suits some beach" (seed: u32) {
+  var rng = random.new(seed)
+  beaches = draw_coast(edit rng)
+  expect Direction.all.all(direction => beaches.any(beach => beach.facing == direction))
+  expect Tide.all.all(tide => beaches.any(beach => beach.tide == tide))
+  expect Wind.all.all(wind => beaches.any(beach => beach.wind == wind))
+}
