@@ -1,4 +1,4 @@
-import ./helpers { row }
+import ./helpers { Cuts, cut_row, row }
 
 test "a row that doesn't add up to 100 is refused" {
   expect Chances.from([25, 25, 25, each(24, 26)]) is none
@@ -29,12 +29,8 @@ test "any edits leave 100 in all" (edits: List<(Surf, Percent, List<Surf>)>) {
   }
 }
 
-test "any row can be typed over another, from left to right" (
-  cuts: [Percent; 3],
-  start: (Surf, Percent),
-) {
-  at = cuts.sorted()
-  wanted = row(at[0], at[1] - at[0], at[2] - at[1], 100 - at[2])
+test "any row can be typed over another, from left to right" (cuts: Cuts, start: (Surf, Percent)) {
+  wanted = cut_row(cuts)
   var chances = Chances.even()
   chances.set(start.0, start.1)
   for typed, size in Surf.all { chances.set(size, wanted.percent(size), Surf.all[..typed]) }

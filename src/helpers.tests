@@ -1,6 +1,18 @@
 // Shorthand that several modules' tests use.
+import arrays
 import ./chances { Chances, Percent }
+import ./forecast { Forecast }
 
 pub fn row(flat: Percent, small: Percent, good: Percent, wild: Percent) -> Chances {
   Chances.from([flat, small, good, wild]) else panic("a test's row doesn't add up to 100")
 }
+
+// Three cuts divide 100 into a row, so generated cuts can give any row at all.
+pub type Cuts = [Percent; 3]
+
+pub fn cut_row(cuts: Cuts) -> Chances {
+  at = cuts.sorted()
+  row(at[0], at[1] - at[0], at[2] - at[1], 100 - at[2])
+}
+
+pub fn cut_forecast(cuts: [Cuts; 6]) -> Forecast { Forecast { rows: arrays.map(cuts, cut_row) } }
