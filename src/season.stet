@@ -1,0 +1,95 @@
+// A season's play. All of its waves are drawn before the first morning, and only this module can
+// see them until the last forecast is in.
+import arrays
+import random { Rng }
+import ./coast { Beach, Habits, bank_count, beach_count, draw_coast }
+import ./forecast { Forecast }
+import ./score
+import ./surf { Height, size_of }
+import ./surfers { Surfer }
+import ./weather { Conditions, Morning }
+
+pub const day_count = 28
+
+pub data Day { morning: Morning, conditions: Conditions, waves: [Height; beach_count] }
+pub data Truth { coast: [Habits; beach_count], days: [Day; day_count] }
+
+// What the forecaster knows at the end of a day.
+pub data Evening { forecast: Forecast, conditions: Conditions, reports: [Height?; beach_count] }
+
+pub type Season { truth: Truth, pub readonly evenings: List<Evening> = [] }
+  claim @evenings.size <= day_count
+  claim every at in 0..@evenings.size { reports_truly(@evenings[at], @truth.days[at]) }
+
+  // Nothing that the forecaster does changes a beach's habits, or any day's waves.
+  claim every method { @truth == old @truth }
+
+spec fn reports_truly(evening: Evening, day: Day) -> Bool {
+  evening.conditions == day.conditions and every beach: Beach {
+    if any surfer: Surfer { surfer.destination(evening.forecast) == beach } {
+      evening.reports[Int(beach)] == day.waves[Int(beach)]
+    } else {
+      evening.reports[Int(beach)] is none
+    }
+  }
+}
+
+pub fn Season.new(seed: Int) -> Season {
+  var rng = random.new(seed)
+  beaches = draw_coast(edit rng)
+  Season {
+    truth: Truth { coast: beaches, days: arrays.filled_by(_ => Day.draw(edit rng, beaches)) },
+  }
+}
+
+fn Day.draw(edit rng: Rng, beaches: [Habits; beach_count]) -> Day {
+  morning = Morning.draw(edit rng)
+  conditions = morning.draw_conditions(edit rng)
+  waves = arrays.map(beaches, habits => habits.waves(conditions, rng.below(bank_count)))
+  Day { morning, conditions, waves }
+}
+
+pub fn Season.is_over(self) -> Bool { @evenings.size == day_count }
+
+pub fn Season.morning(self) -> Morning {
+  require not @is_over()
+
+  @truth.days[@evenings.size].morning
+}
+
+pub fn Season.publish(edit self, forecast: Forecast) {
+  require not @is_over()
+  claim @evenings.size == (old @evenings).size + 1
+  claim @evenings[..@evenings.size - 1] == old @evenings
+  claim @evenings[@evenings.size - 1].forecast == forecast
+
+  @evenings.push(@truth.days[@evenings.size].evening(forecast))
+}
+
+fn Day.evening(self, forecast: Forecast) -> Evening {
+  claim reports_truly(result, self)
+
+  var reports: [Height?; beach_count] = [none; beach_count]
+  for surfer in Surfer.all {
+    if surfer.destination(forecast) is some(beach) { reports[Int(beach)] = @waves[Int(beach)] }
+  }
+
+  Evening { forecast, conditions: @conditions, reports }
+}
+
+pub fn Season.revealed(self) -> Truth? {
+  claim if @evenings.size < day_count { result is none } else { result == @truth }
+
+  if @is_over() { @truth } else { none }
+}
+
+pub fn Season.points(self) -> Int { @evenings.sum(evening => evening.points()) }
+
+pub fn Evening.report(self, beach: Beach) -> Height? { @reports[Int(beach)] }
+
+// A beach without a report isn't scored, since its points would give its waves away.
+pub fn Evening.points_at(self, beach: Beach) -> Int? {
+  score.points(@forecast.at(beach), size_of(try @report(beach)))
+}
+
+pub fn Evening.points(self) -> Int { Beach.all.filter_map(beach => @points_at(beach)).sum() }
