@@ -17,7 +17,8 @@ pub fn Chances.from(percents: [Percent; 4]) -> Chances? {
 pub fn Chances.percent(self, size: Surf) -> Percent { @percents[Int(size)] }
 
 // Sets one chance, and has the others make up the difference. Those in `held` change only when the
-// rest can't make it up, so that a row can be typed one number at a time.
+// rest can't make it up, and then the earliest first, so that a row can be typed one number at a
+// time.
 pub fn Chances.set(edit self, size: Surf, percent: Percent, held: [Surf] = []) {
   claim @percent(size) == percent
 
@@ -27,13 +28,14 @@ pub fn Chances.set(edit self, size: Surf, percent: Percent, held: [Surf] = []) {
 
 fn Chances.giver(self, size: Surf, held: [Surf]) -> Surf {
   givers = Surf.all.filter(other => other != size and @percent(other) > 0)
-  givers.min_by(other => (held.has(other), -@percent(other)))
+  givers.min_by(other => (held.find(other) else -1, -@percent(other)))
     else panic("a chance below 100 leaves some for the others")
 }
 
 fn Chances.taker(self, size: Surf, held: [Surf]) -> Surf {
   takers = Surf.all.filter(other => other != size)
-  takers.min_by(other => (held.has(other), @percent(other))) else panic("there are other sizes")
+  takers.min_by(other => (held.find(other) else -1, @percent(other)))
+    else panic("there are other sizes")
 }
 
 fn Chances.move_point(edit self, from: Surf, to: Surf) {

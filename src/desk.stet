@@ -1,0 +1,51 @@
+// The forecast that's being written, and the cursor in it.
+import ./chances { Chances, Percent }
+import ./coast { Beach, beach_count }
+import ./forecast { Forecast }
+import ./surf { Surf }
+
+pub type Desk {
+  pub readonly draft: Forecast,
+  pub readonly beach: Beach = :drongo,
+  pub readonly size: Surf = :flat,
+  // The cells that were set since the cursor came to this row, the oldest first.
+  typed: List<Surf> = [],
+}
+
+pub fn Desk.new() -> Desk { Desk { draft: Forecast.even() } }
+
+pub fn Desk.move_down(edit self, rows: Int) {
+  @beach = Beach.all[(Int(@beach) + rows).floor_mod(beach_count)]
+  @typed.clear()
+}
+
+pub fn Desk.move_right(edit self, columns: Int) {
+  @size = Surf.all[(Int(@size) + columns).floor_mod(Surf.all.size)]
+}
+
+pub fn Desk.start_next_row(edit self) {
+  @move_down(1)
+  @size = :flat
+}
+
+// Sets the cell and moves on, so that the whole table can be typed as a run of digits.
+pub fn Desk.enter(edit self, percent: Percent) {
+  @set(percent)
+  if @size is :wild { @start_next_row() } else { @move_right(1) }
+}
+
+pub fn Desk.nudge(edit self, points: Int) {
+  @set((@draft.at(@beach).percent(@size) + points).clamp(0, 100))
+}
+
+pub fn Desk.set(edit self, percent: Percent) {
+  size = @size
+  @typed.retain(other => other != size)
+  @draft.at(@beach).set(size, percent, held: @typed)
+  @typed.push(size)
+}
+
+pub fn Desk.reset_row(edit self) {
+  @draft.at(@beach) = Chances.even()
+  @typed.clear()
+}

@@ -1,0 +1,36 @@
+import ./helpers { Cuts, cut_forecast, row }
+
+test "any table can be entered cell by cell" (cuts: [Cuts; 6]) {
+  wanted = cut_forecast(cuts)
+  var desk = Desk.new()
+  for chances in wanted.rows {
+    for size in Surf.all { desk.enter(chances.percent(size)) }
+  }
+
+  expect desk.draft == wanted and desk.beach == :drongo and desk.size == :flat
+}
+
+test "when a row is typed again, its older numbers give way" {
+  var desk = Desk.new()
+  for percent in [10, 10, 80] { desk.enter(percent) }
+  desk.move_right(-3)
+  for percent in [60, 30] { desk.enter(percent) }
+  expect desk.draft.at(:drongo) == row(60, 30, 10, 0)
+}
+
+test "a nudge stops at 0 and at 100" {
+  var desk = Desk.new()
+  for _ in 0..30 { desk.nudge(5) }
+  expect desk.draft.at(:drongo) == row(100, 0, 0, 0)
+  for _ in 0..30 { desk.nudge(-5) }
+  expect desk.draft.at(:drongo) == row(0, 34, 33, 33)
+  desk.reset_row()
+  expect desk.draft == Forecast.even()
+}
+
+test "the cursor wraps around the table" {
+  var desk = Desk.new()
+  desk.move_down(-1)
+  desk.move_right(-1)
+  expect desk.beach == :lost_thong and desk.size == :wild
+}
