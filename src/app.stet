@@ -2,6 +2,25 @@
 import ./desk { Desk }
 import ./season { Season }
 
-pub data App { seed: u32, season: Season, desk: Desk }
+pub type Stage = morning | evening
+
+pub type App {
+  pub readonly seed: u32,
+  pub readonly season: Season,
+  pub readonly stage: Stage = :morning,
+  pub desk: Desk,
+}
 
 pub fn App.new(seed: u32) -> App { App { seed, season: Season.new(seed), desk: Desk.new() } }
+
+// Publishes the morning's forecast, or goes on from the evening's reports.
+pub fn App.advance(edit self) {
+  match @stage {
+    :morning => {
+      @season.publish(@desk.draft)
+      @desk = Desk.new()
+      @stage = :evening
+    }
+    :evening => if not @season.is_over() { @stage = :morning }
+  }
+}

@@ -3,8 +3,10 @@ import extra/term_ui as ui
 import extra/tui { Frame }
 import ./app { App }
 import ./desk { Desk }
+import ./screens/evening_page
 import ./screens/morning_page
 import ./screens/paint { key_bar, page_columns, page_rows, title_bar }
+import ./season { day_count }
 
 // This runs again after every key or timer, so the state changes only inside a handler.
 pub fn show(edit game: App) {
@@ -16,20 +18,62 @@ pub fn show(edit game: App) {
       return
     }
 
-    desk_keys(edit game.desk)
+    match game.stage {
+      :morning => show_morning(edit game)
+      :evening => show_evening(edit game)
+    }
+
     if ui.is_pressed(:char('q')) { ui.quit() }
-    ui.canvas((edit frame) => {
-      var page = Frame.new((page_columns, page_rows))
-      draw(edit page, game)
-      frame.put_frame((columns - page_columns) / 2, (rows - page_rows) / 2, page)
-    })
   })
 }
 
-fn draw(edit page: Frame, game: App) {
-  title_bar(edit page, "Morning", game.season.points())
-  morning_page.draw(edit page, game.season.morning(), game.desk)
-  key_bar(edit page, [("arrows", "move"), ("0-9", "tens"), ("+ -", "five"), ("q", "quit")])
+fn show_morning(edit game: App) {
+  heading = "Morning of day {game.season.evenings.size + 1} of {day_count}"
+  hints: List<(Str, Str)> = [
+    ("arrows", "move"),
+    ("0-9", "tens"),
+    ("+ -", "five"),
+    ("Enter", "publish"),
+    ("q", "quit"),
+  ]
+  show_page(game, heading, hints, (edit page) => {
+    morning_page.draw(edit page, game.season.morning(), game.desk)
+  })
+
+  desk_keys(edit game.desk)
+  if ui.is_pressed(:enter) { game.advance() }
+}
+
+fn show_evening(edit game: App) {
+  _ = ui.every("waves", 120ms)
+  time = ui.elapsed()
+  day = game.season.evenings.size
+  show_page(
+    game,
+    "Evening of day {day} of {day_count}",
+    [("Space", "go on"), ("q", "quit")],
+    (edit page) => {
+      evening_page.draw(edit page, game.season.evenings[day - 1], day, time)
+    },
+  )
+
+  // If this were Enter, holding that key would publish blank forecasts for the rest of the season.
+  if ui.is_pressed(:char(' ')) { game.advance() }
+}
+
+// Shows a page between the title and the keys, in the middle of the window.
+fn show_page(game: App, heading: Str, hints: [(Str, Str)], draw: fn(edit Frame)) {
+  ui.canvas((edit frame) => {
+    var page = Frame.new((page_columns, page_rows))
+    title_bar(edit page, heading, game.season.points())
+    draw(edit page)
+    key_bar(edit page, hints)
+    frame.put_frame(
+      max(frame.columns - page_columns, 0) / 2,
+      max(frame.rows - page_rows, 0) / 2,
+      page,
+    )
+  })
 }
 
 fn desk_keys(edit work: Desk) {

@@ -70,3 +70,23 @@ test "a window that's too small says so, and takes no keys until it's enlarged" 
   player.session.resize((120, 40))
   expect line_with(player.press(""), "Cape Drongo").contains("25% 25% 25% 25%")
 }
+
+test "the evening has a report from the beach that was visited, and no other" {
+  var player = Player.new()
+  screen = player.press("0550\r")
+  height = player.game.season.evenings[0].report(:drongo) else panic("no report")
+  (chance, points) = if 5 <= height <= 19 { (50, "+25") } else { (0, "-75") }
+  expect line_with(screen, "Cape Drongo")
+    .ends_with("{height / 10}.{height % 10} m you gave that {chance}% {points}")
+  expect line_with(screen, "Evening of day 1 of 28").ends_with("Score {points}")
+  expect screen.count("no report") == 5
+}
+
+test "each morning starts from an even table" {
+  screen = screen_after("0550\r ")
+  expect screen.contains("Morning of day 2 of 28") and screen.count("nobody") == 6
+}
+
+test "holding Enter publishes only one day" {
+  expect screen_after("\r\r\r\r").contains("Evening of day 1 ")
+}
