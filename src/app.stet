@@ -4,11 +4,15 @@ import ./season { Season }
 
 pub type Stage = morning | evening
 
+// A page that's open over the stage.
+pub type Overlay = | notebook
+
 pub type App {
   pub readonly seed: u32,
   pub readonly season: Season,
   pub readonly stage: Stage = :morning,
   pub desk: Desk,
+  pub overlay: Overlay? = none,
 }
 
 pub fn App.new(seed: u32) -> App { App { seed, season: Season.new(seed), desk: Desk.new() } }

@@ -3,8 +3,10 @@ import extra/term_ui as ui
 import extra/tui { Frame }
 import ./app { App }
 import ./desk { Desk }
+import ./notebook { entries_for }
 import ./screens/evening_page
 import ./screens/morning_page
+import ./screens/notebook_page
 import ./screens/paint { key_bar, page_columns, page_rows, title_bar }
 import ./season { day_count }
 
@@ -18,9 +20,10 @@ pub fn show(edit game: App) {
       return
     }
 
-    match game.stage {
-      :morning => show_morning(edit game)
-      :evening => show_evening(edit game)
+    match (game.overlay, game.stage) {
+      (some(:notebook), _) => show_notebook(edit game)
+      (none, :morning) => show_morning(edit game)
+      (none, :evening) => show_evening(edit game)
     }
 
     if ui.is_pressed(:char('q')) { ui.quit() }
@@ -29,19 +32,28 @@ pub fn show(edit game: App) {
 
 fn show_morning(edit game: App) {
   heading = "Morning of day {game.season.evenings.size + 1} of {day_count}"
-  hints: List<(Str, Str)> = [
-    ("arrows", "move"),
-    ("0-9", "tens"),
-    ("+ -", "five"),
-    ("Enter", "publish"),
-    ("q", "quit"),
-  ]
+  hints = [("0-9", "tens"), ("+ -", "five"), ("Enter", "publish"), ("n", "notebook"), ("q", "quit")]
   show_page(game, heading, hints, (edit page) => {
-    morning_page.draw(edit page, game.season.morning(), game.desk)
+    morning = game.season.morning()
+    beach = game.desk.beach
+    morning_page.draw(edit page, morning, game.desk)
+    notebook_page.draw_summary(edit page, beach, entries_for(game.season.evenings, beach), morning)
   })
 
   desk_keys(edit game.desk)
+  if ui.is_pressed(:char('n')) { game.overlay = :notebook }
   if ui.is_pressed(:enter) { game.advance() }
+}
+
+fn show_notebook(edit game: App) {
+  beach = game.desk.beach
+  show_page(game, "Notebook", [("↑ ↓", "beach"), ("Esc", "back")], (edit page) => {
+    notebook_page.draw_list(edit page, beach, entries_for(game.season.evenings, beach))
+  })
+
+  if ui.is_pressed(:up) { game.desk.move_down(-1) }
+  if ui.is_pressed(:down) { game.desk.move_down(1) }
+  if ui.is_pressed(:escape) or ui.is_pressed(:char('n')) { game.overlay = none }
 }
 
 fn show_evening(edit game: App) {

@@ -90,3 +90,22 @@ test "each morning starts from an even table" {
 test "holding Enter publishes only one day" {
   expect screen_after("\r\r\r\r").contains("Evening of day 1 ")
 }
+
+test "the notebook fills only for the beach that was visited" {
+  var player = Player.new()
+  screen = player.press("0550\r ")
+  evening = player.game.season.evenings[0]
+  height = evening.report(:drongo) else panic("no report")
+  gain = (F64(height) / F64(evening.conditions.swell.height)).to_fixed(1)
+  expect screen.contains("Cape Drongo: 1 report ") and screen.count("×{gain}(1)") == 3
+
+  unvisited = player.press(down)
+  expect unvisited.contains("Nobody has been here yet") and not unvisited.contains("×")
+}
+
+test "the full notebook has room for every report, and leaves the draft alone" {
+  var player = Player.new()
+  expect player.press("0550\r ".repeat(27) + "1261{up}n9\r").lines()[5..20].join("").count("×")
+    == 27
+  expect line_with(player.press("\x1b"), "Cape Drongo").contains("10% 20% 60% 10%")
+}

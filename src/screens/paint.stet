@@ -45,6 +45,11 @@ pub fn key_bar(edit page: Frame, hints: [(Str, Str)]) {
   }
 }
 
+pub fn rule(edit page: Frame, row: Int, title: Str) {
+  page.put(0, row, "─".repeat(page_columns), faint)
+  page.put(1, row, " {title} ", bold)
+}
+
 pub fn chances_bar(edit page: Frame, column: Int, row: Int, width: Size, chances: Chances) {
   var total = 0, drawn = 0
   for size in Surf.all {
