@@ -30,8 +30,8 @@ pub table Seabed | gain: Size {
   canyon         | 135
 }
 
-const tide_gains: [Size; 3] = [125, 85, 60]
-const wind_gains: [Size; 3] = [125, 95, 65]
+const tide_gains: [Size; 3] = [120, 90, 70]
+const wind_gains: [Size; 3] = [115, 95, 75]
 
 // The sandbanks shift overnight, so the same conditions never quite give the same waves. There are
 // 25 ways for them to lie, which with the buoys' quarters makes 100 equally likely days.

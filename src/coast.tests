@@ -12,11 +12,11 @@ const ideal = Conditions {
 const usual_banks = 12
 
 test "direction, tide and wind each change the waves" {
-  expect habits.waves(ideal, usual_banks) == 33  // 2 m × 1.05 × 1.25 × 1.25
+  expect habits.waves(ideal, usual_banks) == 29  // 2 m × 1.05 × 1.2 × 1.15
   from_west = Swell { height: 20, direction: :west }
-  expect habits.waves(Conditions { ..ideal, swell: from_west }, usual_banks) == 21
-  expect habits.waves(Conditions { ..ideal, tide: :high }, usual_banks) == 16
-  expect habits.waves(Conditions { ..ideal, wind: :south }, usual_banks) == 17
+  expect habits.waves(Conditions { ..ideal, swell: from_west }, usual_banks) == 19
+  expect habits.waves(Conditions { ..ideal, tide: :high }, usual_banks) == 17
+  expect habits.waves(Conditions { ..ideal, wind: :south }, usual_banks) == 19
 }
 
 test "no day beats the one that a beach likes" (

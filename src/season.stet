@@ -66,7 +66,7 @@ pub fn Season.publish(edit self, forecast: Forecast) {
   @evenings.push(@truth.days[@evenings.size].evening(forecast))
 }
 
-fn Day.evening(self, forecast: Forecast) -> Evening {
+pub fn Day.evening(self, forecast: Forecast) -> Evening {
   claim reports_truly(result, self)
 
   var reports: [Height?; beach_count] = [none; beach_count]

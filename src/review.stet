@@ -1,0 +1,108 @@
+// Judges a finished season's forecasts against what was hidden.
+import ./chances { Chances, Percent }
+import ./coast { Beach }
+import ./forecast { Forecast }
+import ./season { Season, Truth }
+import ./surf { Height, Surf, size_of }
+
+// A call is sound unless it's at least this many points from the true odds.
+pub const margin = 25
+const even_chance = 25
+const visits_to_judge = 7
+
+// One beach's forecast on one day.
+pub data Call { said: Chances, odds: Chances, waves: Height, was_seen: Bool }
+
+pub type Mark = sound | timid | overconfident | unseen | missed
+pub type Verdict = never_looked | barely_looked | mostly(Mark)
+
+// `best_points` is the score for publishing the true odds every day.
+pub type Review {
+  pub readonly truth: Truth,
+  pub readonly best_points: Int,
+  calls: List<List<Call>>,
+}
+
+// Returns none until the season is over.
+pub fn Review.of(played: Season) -> Review? {
+  truth = try played.revealed()
+  var calls = Beach.all.map(_ => List<Call>()), best_points = 0
+  for at, evening in played.evenings {
+    day = truth.days[at]
+    var best = Forecast.even()
+    for index, beach in Beach.all {
+      best.at(beach) = truth.coast[index].true_odds(day.morning)
+      calls[index].push(Call {
+        said: evening.forecast.at(beach),
+        odds: best.at(beach),
+        waves: day.waves[index],
+        was_seen: evening.report(beach) is not none,
+      })
+    }
+
+    best_points += day.evening(best).points()
+  }
+
+  Review { truth, best_points, calls }
+}
+
+// There's one for each day, in order.
+pub fn Review.calls_at(self, beach: Beach) -> [Call] { @calls[Int(beach)] }
+
+pub fn Call.mark(self) -> Mark {
+  if not @was_seen {
+    return if size_of(@waves) is :good { :missed } else { :unseen }
+  }
+
+  if Surf.all.any(size => @overrates(size)) { return :overconfident }
+  if Surf.all.any(size => @odds.percent(size) - @said.percent(size) >= margin) { return :timid }
+  :sound
+}
+
+// A size that was backed is taken together with those that were backed at least as much, so that
+// splitting a bet between two wrong sizes counts, and hedging between a wrong and a right one
+// doesn't.
+fn Call.overrates(self, size: Surf) -> Bool {
+  backed = Surf.all.filter(other => @said.percent(other) >= @said.percent(size))
+  @said.percent(size) > even_chance
+    and backed.sum(other => @said.percent(other) - @odds.percent(other)) >= margin
+}
+
+pub fn verdict(calls: [Call]) -> Verdict {
+  marks = calls.filter(call => call.was_seen).map(call => call.mark())
+  commonest = marks.min_by(mark => (-marks.count(other => other == mark), Int(mark)))
+    else return :never_looked
+  if marks.size < visits_to_judge { :barely_looked } else { :mostly(commonest) }
+}
+
+// The chances from `low` to `high` that were published for visited beaches. `said` is their sum,
+// and `came_true` is how many of them did.
+pub data Band { low: Percent, high: Percent, count: Size = 0, said: Size = 0, came_true: Size = 0 }
+
+pub fn Review.bands(self) -> List<Band> {
+  ranges: List<(Percent, Percent)> = [(0, 14), (15, 34), (35, 54), (55, 74), (75, 100)]
+  var bands = ranges.map(((low, high)) => Band { low, high })
+  for call in @calls.flat_map(calls => calls.filter(call => call.was_seen)) {
+    for size in Surf.all {
+      said = call.said.percent(size)
+      edit band = bands.first_where(each => said <= each.high) else panic("the bands reach 100")
+      band.count += 1
+      band.said += said
+      if size == size_of(call.waves) { band.came_true += 1 }
+    }
+  }
+
+  bands
+}
+
+pub table Rank | title: Str            | percent_of_best: Percent {
+  blow_in      | "Blow-in"             | 0
+  grommet      | "Grommet"             | 10
+  weekender    | "Weekend Warrior"     | 25
+  local        | "Local"               | 40
+  legend       | "Legend of the Coast" | 55
+}
+
+pub fn rank(points: Int, best_points: Int) -> Rank {
+  Rank.all.last_where(each => points * 100 >= best_points * each.percent_of_best) else :blow_in
+}

@@ -1,0 +1,98 @@
+import ./helpers { Cuts, cut_row, row }
+import ./notebook { Entry, by_likeness, entries_for }
+import ./weather { Buoy, Morning }
+
+fn seen(said: Chances, odds: Chances) -> Call { Call { said, odds, waves: 15, was_seen: true } }
+
+fn play(seed: Int, forecaster: fn(Season, Beach) -> Chances) -> (Season, Review) {
+  var played = Season.new(seed)
+  while not played.is_over() {
+    expect Review.of(played) is none
+    var draft = Forecast.even()
+    for beach in Beach.all { draft.at(beach) = forecaster(played, beach) }
+    played.publish(draft)
+  }
+
+  review = Review.of(played) else panic("the season is over")
+  (played, review)
+}
+
+test "a call is marked against the true odds" {
+  expect seen(row(0, 0, 100, 0), row(0, 24, 76, 0)).mark() == :sound
+  expect seen(row(0, 0, 100, 0), row(0, 25, 75, 0)).mark() == :overconfident
+  expect seen(row(45, 45, 10, 0), row(30, 30, 40, 0)).mark() == :overconfident
+  expect seen(row(0, 24, 76, 0), row(0, 0, 100, 0)).mark() == :sound
+  expect seen(row(0, 25, 75, 0), row(0, 0, 100, 0)).mark() == :timid
+  expect seen(row(0, 50, 50, 0), row(0, 0, 100, 0)).mark() == :timid
+  expect seen(Chances.even(), row(0, 0, 100, 0)).mark() == :timid
+}
+
+test "bad luck is never blamed on the forecaster" (cuts: Cuts, waves: Height) {
+  expect Call { said: cut_row(cuts), odds: cut_row(cuts), waves, was_seen: true }.mark() == :sound
+}
+
+test "good surf that nobody saw was missed" {
+  call = Call { said: Chances.even(), odds: Chances.even(), waves: 15, was_seen: false }
+  expect call.mark() == :missed and Call { ..call, waves: each(0, 9, 20) }.mark() == :unseen
+}
+
+test "a beach's verdict is its commonest mark, once it has had seven visits" {
+  timid = seen(Chances.even(), row(0, 0, 100, 0))
+  sound = seen(Chances.even(), Chances.even())
+  expect verdict([Call { ..timid, was_seen: false }]) == :never_looked
+  expect verdict([timid; 6]) == :barely_looked
+  expect verdict(List.filled(3, sound) + List.filled(4, timid)) == :mostly(:timid)
+  expect verdict(List.filled(4, timid) + List.filled(4, sound)) == :mostly(:sound)
+}
+
+test "playing the true odds earns the best score, with no call faulted" {
+  seed = each(0..5)
+  (_, first) = play(seed, (_, _) => Chances.even())
+  (played, review) =
+    play(seed, (now, beach) => first.truth.coast[Int(beach)].true_odds(now.morning()))
+  expect played.points() == first.best_points
+  expect review.calls.all(calls => calls.all(call => call.mark() is :sound | :unseen | :missed))
+}
+
+test "the bands count the chances at visited beaches only" {
+  (_, review) =
+    play(1, (_, beach) => if beach is :esky { row(0, 20, 80, 0) } else { Chances.even() })
+  sizes = review.truth.days.map(day => size_of(day.waves[3]))
+  bands = review.bands()
+  expect bands.map(band => (band.count, band.said))
+    == [(56, 0), (28, 560), (0, 0), (0, 0), (28, 2240)]
+  expect bands[1].came_true == sizes.count(size => size is :small)
+  expect bands[4].came_true == sizes.count(size => size is :good)
+}
+
+test "rank goes by the share of the best score" {
+  expect [-500, 99, 100, 250, 400, 550, 1200].map(points => rank(points, 1000))
+    == [:blow_in, :blow_in, :grommet, :weekender, :local, :legend, :legend]
+}
+
+// Scales each buoy's reading by the gains of the three most similar days, as a player might.
+fn from_notebook(entries: [Entry], morning: Morning) -> Chances {
+  if entries.size < 3 { return row(15, 30, 40, 15) }
+  var percents: [Percent; 4] = [5, 9, 9, 5]
+  for buoy in Buoy.all {
+    for at, entry in by_likeness(entries, morning.if_right(buoy)).first_items(3) {
+      height = (entry.gain() * F64(morning.reading(buoy).height)).round().to_int_clamped(0, 999)
+      percents[Int(size_of(height))] += buoy.quarters * [9, 6, 3][at]
+    }
+  }
+
+  row(percents[0], percents[1], percents[2], percents[3])
+}
+
+test "learning from the notebook pays, and a fixed guess doesn't" {
+  var learned = 0, guessed = 0, best = 0
+  for seed in 0..20 {
+    (learner, review) =
+      play(seed, (now, beach) => from_notebook(entries_for(now.evenings, beach), now.morning()))
+    learned += learner.points()
+    guessed += play(seed, (_, _) => row(20, 40, 30, 10)).0.points()
+    best += review.best_points
+  }
+
+  expect rank(guessed, best) == :blow_in and learned * 4 > best
+}
