@@ -1,8 +1,9 @@
 // Where the player is in the game. This module knows nothing of keys or drawing.
 import ./desk { Desk }
+import ./review { Review }
 import ./season { Season }
 
-pub type Stage = morning | evening
+pub type Stage = morning | evening | over(Review)
 
 // A page that's open over the stage.
 pub type Overlay = | notebook
@@ -17,7 +18,7 @@ pub type App {
 
 pub fn App.new(seed: u32) -> App { App { seed, season: Season.new(seed), desk: Desk.new() } }
 
-// Publishes the morning's forecast, or goes on from the evening's reports.
+// Publishes the morning's forecast, goes on from the evening's reports, or starts the next season.
 pub fn App.advance(edit self) {
   match @stage {
     :morning => {
@@ -25,6 +26,7 @@ pub fn App.advance(edit self) {
       @desk = Desk.new()
       @stage = :evening
     }
-    :evening => if not @season.is_over() { @stage = :morning }
+    :evening => @stage = if Review.of(@season) is some(judged) { :over(judged) } else { :morning }
+    :over(_) => self = App.new(@seed +% 1)
   }
 }

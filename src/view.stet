@@ -4,6 +4,8 @@ import extra/tui { Frame }
 import ./app { App }
 import ./desk { Desk }
 import ./notebook { entries_for }
+import ./review { Review }
+import ./screens/coast_page
 import ./screens/evening_page
 import ./screens/morning_page
 import ./screens/notebook_page
@@ -24,6 +26,7 @@ pub fn show(edit game: App) {
       (some(:notebook), _) => show_notebook(edit game)
       (none, :morning) => show_morning(edit game)
       (none, :evening) => show_evening(edit game)
+      (none, :over(judged)) => show_review(edit game, judged)
     }
 
     if ui.is_pressed(:char('q')) { ui.quit() }
@@ -71,6 +74,13 @@ fn show_evening(edit game: App) {
 
   // If this were Enter, holding that key would publish blank forecasts for the rest of the season.
   if ui.is_pressed(:char(' ')) { game.advance() }
+}
+
+fn show_review(edit game: App, judged: Review) {
+  hints = [("N", "new season"), ("q", "quit")]
+  show_page(game, "The coastline", hints, (edit page) => coast_page.draw(edit page, judged))
+
+  if ui.is_pressed(:char('N')) { game.advance() }
 }
 
 // Shows a page between the title and the keys, in the middle of the window.

@@ -109,3 +109,27 @@ test "the full notebook has room for every report, and leaves the draft alone" {
     == 27
   expect line_with(player.press("\x1b"), "Cape Drongo").contains("10% 20% 60% 10%")
 }
+
+// A player who has just finished a season in which only Cape Drongo was ever visited.
+fn at_review() -> Player {
+  var player = Player.new()
+  _ = player.press("0550\r ".repeat(28))
+  player
+}
+
+test "the coastline appears after the last evening, with each beach's true habits" {
+  var player = at_review()
+  screen = player.press("")
+  beaches = player.game.season.revealed()?.coast else panic("the season is over")
+  expect line_with(screen, "swell") == beaches.map(each => "{each.facing.label} swell").join(" ")
+  expect line_with(screen, "tide") == beaches.map(each => "{each.tide.name} tide").join(" ")
+  expect line_with(screen, "wind") == beaches.map(each => "{each.wind.label} wind").join(" ")
+  expect screen.count("never looked") == 5 and screen.count("28 visits") == 1
+}
+
+test "a new season has a new seed and an empty notebook" {
+  var player = at_review()
+  screen = player.press("N")
+  expect screen.contains("Morning of day 1 ") and screen.contains("Cape Drongo: 0 reports")
+  expect player.game.seed == 8
+}

@@ -1,0 +1,24 @@
+// How the review's marks and verdicts look.
+import extra/tui { Style }
+import ../review { Mark, Verdict }
+
+pub table mark_style(mark: Mark) -> Style {
+  :sound         => Style { color: :numbered(41) }
+  :timid         => Style { color: :numbered(39) }
+  :overconfident => Style { color: :numbered(203) }
+  :unseen        => Style { dim: true }
+  :missed        => Style { color: :numbered(178) }
+}
+
+// These have to fit below a bay on the map.
+pub table verdict_label(verdict: Verdict) -> Str {
+  :never_looked or :mostly(:unseen | :missed) => "never looked"
+  :barely_looked                              => "barely seen"
+  :mostly(:sound)                             => "well read"
+  :mostly(:timid)                             => "too timid"
+  :mostly(:overconfident)                     => "too sure"
+}
+
+pub fn verdict_style(verdict: Verdict) -> Style {
+  Style { ..mark_style(if verdict is :mostly(mark) { mark } else { :missed }), bold: true }
+}
