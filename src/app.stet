@@ -1,12 +1,18 @@
 // Where the player is in the game. This module knows nothing of keys or drawing.
 import ./desk { Desk }
 import ./review { Review }
-import ./season { Season }
+import ./season { Season, day_count }
 
 pub type Stage = morning | evening | over(Review)
 
 // A page that's open over the stage.
 pub type Overlay = | notebook
+
+pub table Chapter | title: Str {
+  coastline       | "The coastline"
+  calls           | "Your calls"
+  summary         | "Your season"
+}
 
 pub type App {
   pub readonly seed: u32,
@@ -14,9 +20,20 @@ pub type App {
   pub readonly stage: Stage = :morning,
   pub desk: Desk,
   pub overlay: Overlay? = none,
+  // The page of the review that's open, and the day that's picked out there.
+  pub readonly chapter: Chapter = :coastline,
+  pub readonly reviewed_day: Size = 0,
 }
 
 pub fn App.new(seed: u32) -> App { App { seed, season: Season.new(seed), desk: Desk.new() } }
+
+pub fn App.turn_chapter(edit self) {
+  @chapter = Chapter.all[(Int(@chapter) + 1) % Chapter.all.size]
+}
+
+pub fn App.move_reviewed_day(edit self, days: Int) {
+  @reviewed_day = (@reviewed_day + days).floor_mod(day_count)
+}
 
 // Publishes the morning's forecast, goes on from the evening's reports, or starts the next season.
 pub fn App.advance(edit self) {

@@ -1,15 +1,17 @@
 // Which screen is shown, and what each key does there.
 import extra/term_ui as ui
 import extra/tui { Frame }
-import ./app { App }
+import ./app { App, Chapter }
 import ./desk { Desk }
 import ./notebook { entries_for }
 import ./review { Review }
+import ./screens/calls_page
 import ./screens/coast_page
 import ./screens/evening_page
 import ./screens/morning_page
 import ./screens/notebook_page
 import ./screens/paint { key_bar, page_columns, page_rows, title_bar }
+import ./screens/summary_page
 import ./season { day_count }
 
 // This runs again after every key or timer, so the state changes only inside a handler.
@@ -54,8 +56,7 @@ fn show_notebook(edit game: App) {
     notebook_page.draw_list(edit page, beach, entries_for(game.season.evenings, beach))
   })
 
-  if ui.is_pressed(:up) { game.desk.move_down(-1) }
-  if ui.is_pressed(:down) { game.desk.move_down(1) }
+  beach_keys(edit game.desk)
   if ui.is_pressed(:escape) or ui.is_pressed(:char('n')) { game.overlay = none }
 }
 
@@ -77,9 +78,22 @@ fn show_evening(edit game: App) {
 }
 
 fn show_review(edit game: App, judged: Review) {
-  hints = [("N", "new season"), ("q", "quit")]
-  show_page(game, "The coastline", hints, (edit page) => coast_page.draw(edit page, judged))
+  var hints: List<(Str, Str)> = [("Space", "next page"), ("N", "new season"), ("q", "quit")]
+  if game.chapter is :calls { hints.insert(0, ("arrows", "pick a call")) }
+  heading = "{game.chapter.title} ({Int(game.chapter) + 1} of {Chapter.all.size})"
+  show_page(game, heading, hints, (edit page) => match game.chapter {
+    :coastline => coast_page.draw(edit page, judged)
+    :calls => calls_page.draw(edit page, judged, game.desk.beach, game.reviewed_day)
+    :summary => summary_page.draw(edit page, judged, game.season.points(), game.seed)
+  })
 
+  if game.chapter is :calls {
+    beach_keys(edit game.desk)
+    if ui.is_pressed(:left) { game.move_reviewed_day(-1) }
+    if ui.is_pressed(:right) { game.move_reviewed_day(1) }
+  }
+
+  if ui.is_pressed(:char(' ')) { game.turn_chapter() }
   if ui.is_pressed(:char('N')) { game.advance() }
 }
 
@@ -98,9 +112,13 @@ fn show_page(game: App, heading: Str, hints: [(Str, Str)], draw: fn(edit Frame))
   })
 }
 
-fn desk_keys(edit work: Desk) {
+fn beach_keys(edit work: Desk) {
   if ui.is_pressed(:up) { work.move_down(-1) }
   if ui.is_pressed(:down) { work.move_down(1) }
+}
+
+fn desk_keys(edit work: Desk) {
+  beach_keys(edit work)
   if ui.is_pressed(:left) or ui.is_pressed(:backspace) { work.move_right(-1) }
   if ui.is_pressed(:right) { work.move_right(1) }
   if ui.is_pressed(:char(' ')) { work.start_next_row() }

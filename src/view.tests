@@ -1,4 +1,5 @@
 // A Session runs the view with no terminal.
+import ./surf { Surf }
 
 const up = "\x1b[A"
 const down = "\x1b[B"
@@ -132,4 +133,26 @@ test "a new season has a new seed and an empty notebook" {
   screen = player.press("N")
   expect screen.contains("Morning of day 1 ") and screen.contains("Cape Drongo: 0 reports")
   expect player.game.seed == 8
+}
+
+test "any call can be set beside its true odds and its waves" {
+  var player = at_review()
+  expect line_with(player.press(" "), "You said").starts_with("You said 0% 50% 50% 0% ")
+
+  screen = player.press("{up}{left}")
+  truth = player.game.season.revealed() else panic("the season is over")
+  odds = truth.coast[5].true_odds(truth.days[27].morning)
+  height = truth.days[27].waves[5]
+  expect screen.contains("Lost Thong, day 28")
+  expect line_with(screen, "It was").ends_with("{height / 10}.{height % 10} m")
+  expect line_with(screen, "True odds")
+    .contains(Surf.all.map(size => "{odds.percent(size)}%").join(" "))
+}
+
+test "the summary has the score and the seed, and leads back to the coastline" {
+  var player = at_review()
+  screen = player.press("  ")
+  expect line_with(screen, "You scored").contains("{player.game.season.points()}.")
+  expect screen.contains("--seed 7") and screen.count("56 times") == 2
+  expect player.press(" ").contains("The coastline")
 }

@@ -10,6 +10,22 @@ pub table mark_style(mark: Mark) -> Style {
   :missed        => Style { color: :numbered(178) }
 }
 
+pub table mark_symbol(mark: Mark) -> Str {
+  :sound         => "●"
+  :timid         => "▼"
+  :overconfident => "▲"
+  :unseen        => "·"
+  :missed        => "*"
+}
+
+pub table mark_label(mark: Mark) -> Str {
+  :sound         => "sound"
+  :timid         => "timid"
+  :overconfident => "overconfident"
+  :unseen        => "nobody went"
+  :missed        => "good surf missed"
+}
+
 // These have to fit below a bay on the map.
 pub table verdict_label(verdict: Verdict) -> Str {
   :never_looked or :mostly(:unseen | :missed) => "never looked"
