@@ -6,7 +6,7 @@ import ./season { Season, day_count }
 pub type Stage = morning | evening | over(Review)
 
 // A page that's open over the stage.
-pub type Overlay = | notebook
+pub type Overlay = notebook | help
 
 pub table Chapter | title: Str {
   coastline       | "The coastline"
@@ -20,6 +20,7 @@ pub type App {
   pub readonly stage: Stage = :morning,
   pub desk: Desk,
   pub overlay: Overlay? = none,
+  pub is_confirming_quit: Bool = false,
   // The page of the review that's open, and the day that's picked out there.
   pub readonly chapter: Chapter = :coastline,
   pub readonly reviewed_day: Size = 0,

@@ -36,3 +36,11 @@ test "it says so if there's no terminal" {
   Terminal.attached = false
   expect main() == 1 and Log.lines.any(line => line.contains("can't use the terminal"))
 }
+
+test "--seed chooses the season" {
+  Env.arguments = ["--seed", "4294967295"]
+  run_as_written()
+  Stdin.after(1s, " " + "\r ".repeat(28) + "  ")
+  Stdin.after(2s, "Nq")
+  expect main() == 0 and Stdout.out.contains("4294967295")
+}

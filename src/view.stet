@@ -8,6 +8,7 @@ import ./review { Review }
 import ./screens/calls_page
 import ./screens/coast_page
 import ./screens/evening_page
+import ./screens/help_page
 import ./screens/morning_page
 import ./screens/notebook_page
 import ./screens/paint { key_bar, page_columns, page_rows, title_bar }
@@ -25,19 +26,53 @@ pub fn show(edit game: App) {
     }
 
     match (game.overlay, game.stage) {
+      (some(:help), _) => show_help(edit game)
       (some(:notebook), _) => show_notebook(edit game)
       (none, :morning) => show_morning(edit game)
       (none, :evening) => show_evening(edit game)
       (none, :over(judged)) => show_review(edit game, judged)
     }
 
-    if ui.is_pressed(:char('q')) { ui.quit() }
+    if ui.is_pressed(:char('?')) { game.overlay = :help }
+    if ui.is_pressed(:char('q')) {
+      if game.season.evenings.is_empty() or game.stage is :over(_) {
+        ui.quit()
+      } else {
+        game.is_confirming_quit = true
+      }
+    }
+
+    if game.is_confirming_quit { confirm_quit(edit game) }
   })
+}
+
+fn confirm_quit(edit game: App) {
+  ui.dialog("quit", "Quit?", () => {
+    ui.text("This season won't be saved.")
+    if ui.is_pressed(:char('y'), help: "quit") { ui.quit() }
+    if ui.is_pressed(:char('n'), help: "keep playing") or ui.is_pressed(:escape) {
+      game.is_confirming_quit = false
+    }
+
+    ui.key_help()
+  })
+}
+
+fn show_help(edit game: App) {
+  show_page(game, "How to play", [("Space", "go on"), ("q", "quit")], help_page.draw)
+  if ui.is_pressed(:char(' ')) or ui.is_pressed(:escape) { game.overlay = none }
 }
 
 fn show_morning(edit game: App) {
   heading = "Morning of day {game.season.evenings.size + 1} of {day_count}"
-  hints = [("0-9", "tens"), ("+ -", "five"), ("Enter", "publish"), ("n", "notebook"), ("q", "quit")]
+  hints = [
+    ("0-9", "tens"),
+    ("+ -", "five"),
+    ("Enter", "publish"),
+    ("n", "notebook"),
+    ("?", "help"),
+    ("q", "quit"),
+  ]
   show_page(game, heading, hints, (edit page) => {
     morning = game.season.morning()
     beach = game.desk.beach

@@ -156,3 +156,40 @@ test "the summary has the score and the seed, and leads back to the coastline" {
   expect screen.contains("--seed 7") and screen.count("56 times") == 2
   expect player.press(" ").contains("The coastline")
 }
+
+test "help opens over the forecast, and leaves it as it was" {
+  var player = Player.new()
+  before = player.press("1261")
+  expect player.press("?9\r").contains("How to play")
+  expect player.press(each(" ", "\x1b")) == before
+}
+
+test "q asks first only when a season would be lost" {
+  var player = Player.new()
+  before = player.press("\r ")
+  expect player.press("q9\r").contains("won't be saved")
+  expect player.press("n") == before and not player.session.has_quit()
+  _ = player.press("qy")
+  expect player.session.has_quit()
+
+  var finished = at_review()
+  _ = finished.press("q")
+  expect finished.session.has_quit()
+}
+
+test "after any keys, the chances on the screen add up to 100" (choices: List<u8>, is_late: Bool) {
+  keys =
+    "0 1 3 5 9 + - [ ] a x n N ? q".split(' ').list() + [up, down, left, right, " ", "\r", "\r "]
+  var player = Player.new()
+  if is_late {
+    for _ in 0..2 * 27 { player.game.advance() }
+  }
+
+  for choice in choices {
+    screen = player.press(keys[choice % keys.size])
+    if not screen.contains("Morning of") or player.game.is_confirming_quit { continue }
+    for line in screen.lines()[9..15] {
+      expect line.words().filter_map(word => (try word.strip_suffix("%")).to_int()).sum() == 100
+    }
+  }
+}

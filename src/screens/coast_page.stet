@@ -113,7 +113,7 @@ pub fn draw(edit page: Frame, judged: Review) {
   page.put(
     2,
     22,
-    "little from other directions. A canyon ▒ boosts a swell, and a shoal ^ saps it.",
+    "little from other angles. A canyon ▒ boosts a swell, and a shoal ^ saps it.",
     faint,
   )
 }
