@@ -193,3 +193,9 @@ test "after any keys, the chances on the screen add up to 100" (choices: List<u8
     }
   }
 }
+
+test "the season that's revealed is the one that was dealt before any key" {
+  var untouched = App.new(7).season
+  for _ in 0..day_count { untouched.publish(Desk.new().draft) }
+  expect at_review().game.season.revealed() == untouched.revealed()
+}
