@@ -13,3 +13,18 @@
 5. I get a true report from every beach that someone visited, and from no other.
 6. The coastline, and the waves that nobody saw, stay hidden until the season is over.
 7. At a beach that gets a visit, saying what I believe is the best way to score.
+
+## Other rules
+- Surf is flat below 0.5 m, small below 1 m, good below 2 m, and otherwise wild.
+- The swell that arrives is the shelf buoy's reading on half of all days, and each other buoy's on a quarter. The morning's tide and wind are exact.
+- Shifting sandbanks move each beach's waves by up to 24% either way, afresh each day.
+- Every coast has a beach for each swell direction, each tide and each wind.
+- Each morning's table starts at 25% everywhere, which persuades nobody.
+- When a chance is set, those that haven't been typed in that row make up the difference first, and then the one typed longest ago.
+- Shaz needs 40% small, Davo 40% good, Kez 30% wild, and Minh 60% small and good together at a beach that the others aren't going to. Each takes their best chance. A tie goes to the beach nearest their home, and then to the western one.
+- A visited beach is scored once, however many went, by the Brier score: from -125 to +75, with 0 for an even spread.
+- A call is overconfident if the sizes that it backed most were given at least 25 points more than their true odds. Otherwise it's timid if some size was given at least 25 fewer. Calls are judged only where someone went.
+- A beach's verdict is its commonest mark, and needs seven visits. A tie goes to sound, and then to timid.
+- Rank goes by the share of what publishing the true odds would have scored, with steps at 10%, 25%, 40% and 55%.
+- A new season takes the next seed.
+- `q` asks first if a season is under way. Ctrl-C never asks.
