@@ -31,27 +31,12 @@ spec fn expected_miss(belief: Chances, published: Chances) -> Int {
 pub proof fn honesty_scores_best(belief: Chances, published: Chances) {
   claim expected_miss(belief, belief) <= expected_miss(belief, published)
 
-  prove every size: Surf {
-    miss(belief, size) == squares(belief) - 200 * belief.percent(size) + 10_000
-  }
-
-  prove every size: Surf {
-    miss(published, size) == squares(published) - 200 * published.percent(size) + 10_000
-  }
-
   // What's lost is a sum of squares.
   prove expected_miss(belief, published) - expected_miss(belief, belief)
     == 100 * (
       squared_gap(belief, published, :flat) + squared_gap(belief, published, :small)
         + squared_gap(belief, published, :good) + squared_gap(belief, published, :wild)
     )
-}
-
-spec fn squares(chances: Chances) -> Int {
-  square(chances.percent(:flat))
-    + square(chances.percent(:small))
-    + square(chances.percent(:good))
-    + square(chances.percent(:wild))
 }
 
 spec fn squared_gap(a: Chances, b: Chances, size: Surf) -> Int {
