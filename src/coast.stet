@@ -1,5 +1,4 @@
 // The six beaches, and the hidden habits that turn a swell into their waves.
-import arrays
 import random { Rng }
 import ./chances { Chances, Percent }
 import ./surf { Height, size_of }
@@ -60,14 +59,17 @@ pub fn Habits.true_odds(self, morning: Morning) -> Chances {
   Chances.from(percents) else panic("four quarters of 25 banks make 100")
 }
 
+// In the order of `Beach.all`.
+pub type Coast = List<Habits> where it.size == beach_count
+
 // Habits are dealt like cards, so that every coast has some of each kind.
-pub fn draw_coast(edit rng: Rng) -> [Habits; beach_count] {
+pub fn draw_coast(edit rng: Rng) -> Coast {
   facings = deal(edit rng, Direction.all)
   mouths = deal(edit rng, Mouth.all)
   seabeds = deal(edit rng, Seabed.all)
   tides = deal(edit rng, Tide.all)
   winds = deal(edit rng, Wind.all)
-  arrays.filled_by(at => Habits {
+  List.filled_by(beach_count, at => Habits {
     facing: facings[at],
     mouth: mouths[at],
     seabed: seabeds[at],

@@ -1,5 +1,4 @@
 // Shorthand that several modules' tests use.
-import arrays
 import ./chances { Chances, Percent }
 import ./forecast { Forecast }
 
@@ -15,4 +14,8 @@ pub fn cut_row(cuts: Cuts) -> Chances {
   row(at[0], at[1] - at[0], at[2] - at[1], 100 - at[2])
 }
 
-pub fn cut_forecast(cuts: [Cuts; 6]) -> Forecast { Forecast { rows: arrays.map(cuts, cut_row) } }
+pub fn cut_forecast(cuts: [Cuts; 6]) -> Forecast {
+  var made = Forecast.even()
+  for at, row_cuts in cuts { made.rows[at] = cut_row(row_cuts) }
+  made
+}

@@ -1,8 +1,7 @@
 // A season's play. All of its waves are drawn before the first morning, and only this module can
 // see them until the last forecast is in.
-import arrays
 import random { Rng }
-import ./coast { Beach, Habits, bank_count, beach_count, draw_coast }
+import ./coast { Beach, Coast, bank_count, beach_count, draw_coast }
 import ./forecast { Forecast }
 import ./score
 import ./surf { Height, size_of }
@@ -12,7 +11,7 @@ import ./weather { Conditions, Morning }
 pub const day_count = 28
 
 pub data Day { morning: Morning, conditions: Conditions, waves: [Height; beach_count] }
-pub data Truth { coast: [Habits; beach_count], days: [Day; day_count] }
+pub data Truth { coast: Coast, days: List<Day> } where days.size == day_count
 
 // What the forecaster knows at the end of a day.
 pub data Evening { forecast: Forecast, conditions: Conditions, reports: [Height?; beach_count] }
@@ -37,15 +36,15 @@ spec fn reports_truly(evening: Evening, day: Day) -> Bool {
 pub fn Season.new(seed: Int) -> Season {
   var rng = random.new(seed)
   beaches = draw_coast(edit rng)
-  Season {
-    truth: Truth { coast: beaches, days: arrays.filled_by(_ => Day.draw(edit rng, beaches)) },
-  }
+  days = List.filled_by(day_count, _ => Day.draw(edit rng, beaches))
+  Season { truth: Truth { coast: beaches, days } }
 }
 
-fn Day.draw(edit rng: Rng, beaches: [Habits; beach_count]) -> Day {
+fn Day.draw(edit rng: Rng, beaches: Coast) -> Day {
   morning = Morning.draw(edit rng)
   conditions = morning.draw_conditions(edit rng)
-  waves = arrays.map(beaches, habits => habits.waves(conditions, rng.below(bank_count)))
+  var waves: [Height; beach_count] = [0; beach_count]
+  for at, habits in beaches { waves[at] = habits.waves(conditions, rng.below(bank_count)) }
   Day { morning, conditions, waves }
 }
 
