@@ -5,7 +5,7 @@ import ./coast { Beach, Coast, bank_count, beach_count, draw_coast }
 import ./forecast { Forecast }
 import ./score
 import ./surf { Height, size_of }
-import ./surfers { Surfer }
+import ./surfers { Surfer, goes_to }
 import ./weather { Conditions, Morning }
 
 pub const day_count = 28
@@ -25,7 +25,7 @@ pub type Season { truth: Truth, pub readonly evenings: List<Evening> = [] }
 
 spec fn reports_truly(evening: Evening, day: Day) -> Bool {
   evening.conditions == day.conditions and every beach: Beach {
-    if any surfer: Surfer { surfer.destination(evening.forecast) == beach } {
+    if any surfer: Surfer { goes_to(surfer, evening.forecast, beach) } {
       evening.reports[Int(beach)] == day.waves[Int(beach)]
     } else {
       evening.reports[Int(beach)] is none

@@ -31,17 +31,37 @@ test "each surfer is persuaded at their own chance, and not below it" {
 test "in a tie, everyone stays near home" {
   expect destinations(Forecast { rows: [row(0, 50, 50, 0); 6] })
     == [:pavlova, :dead_ute, none, :galah]
+  expect destinations(Forecast { rows: [row(0, 0, 0, 100); 6] }) == [none, none, :lost_thong, none]
+}
+
+test "of two equal beaches, the nearer wins, and then the western one" {
+  (surfer, chances, chosen, passed_up): (Surfer, Chances, Beach, Beach) = each(
+    (:shaz, row(50, 50, 0, 0), :esky, :lost_thong),
+    (:shaz, row(50, 50, 0, 0), :lost_thong, :galah),
+    (:davo, row(50, 0, 50, 0), :drongo, :galah),
+    (:kez, row(50, 0, 0, 50), :esky, :drongo),
+    (:minh, row(30, 35, 35, 0), :dead_ute, :esky),
+    (:minh, row(30, 35, 35, 0), :drongo, :pavlova),
+    (:minh, row(30, 35, 35, 0), :esky, :drongo),
+  )
+
+  var forecast = Forecast.even()
+  forecast.at(chosen) = chances
+  forecast.at(passed_up) = chances
+  expect surfer.destination(forecast) == chosen
 }
 
 test "nobody passes up a better chance, and Minh surfs alone" (cuts: [Cuts; 6], surfer: Surfer) {
   forecast = cut_forecast(cuts)
   chosen = surfer.destination(forecast)
-  best = chosen.map(beach => surfer.hope(forecast.at(beach))) else (surfer.needs - 1)
+  wanted: [List<Surf>; 4] = [[:small], [:good], [:wild], [:small, :good]]
+  hopes = forecast.rows.map(chances => wanted[Int(surfer)].sum(size => chances.percent(size)))
+  best = chosen.map(beach => hopes[Int(beach)]) else [39, 39, 29, 59][Int(surfer)]
   for beach in Beach.all {
     if surfer is :minh and visitors(forecast, beach).any(other => other is not :minh) {
       expect chosen != beach
     } else {
-      expect surfer.hope(forecast.at(beach)) <= best
+      expect hopes[Int(beach)] <= best
     }
   }
 }
