@@ -22,7 +22,7 @@ Your notebook is below the table. `SE ×1.5(4)` means that in four reports with 
 - Where the surfers go depends on the published table and nothing else.
 - A beach has a report exactly when a surfer went there, and the report has that day's real waves. Publishing leaves earlier reports alone.
 - A season refuses to reveal its coastline until the last forecast is in, and then reveals the real one.
-- At a beach that's scored, no other numbers have a better expected score than the ones you believe. That's before points are rounded, which moves them by half a point at most. It can still pay to stretch a number to get someone to go.
+- At a beach that's scored, any numbers but the ones you believe have a lower expected score. It can still pay to stretch a number to get someone to go.
 
 ## What's only tested
 Which beach each surfer prefers, how habits make waves, the true odds, adding up the score, the notebook, the review's marks, and all of the keys and screens, including that they show nothing early. A simulated player checks that learning from the notebook pays, and test/run.stet plays a whole season of the built program.

@@ -2,6 +2,7 @@
 import ./chances { Chances, Percent }
 import ./coast { Beach }
 import ./forecast { Forecast }
+import ./score { Points }
 import ./season { Season, Truth }
 import ./surf { Height, Surf, size_of }
 
@@ -19,14 +20,14 @@ pub type Verdict = never_looked | barely_looked | mostly(Mark)
 // `best_points` is the score for publishing the true odds every day.
 pub type Review {
   pub readonly truth: Truth,
-  pub readonly best_points: Int,
+  pub readonly best_points: Points,
   calls: List<List<Call>>,
 }
 
 // Returns none until the season is over.
 pub fn Review.of(played: Season) -> Review? {
   truth = try played.revealed()
-  var calls = Beach.all.map(_ => List<Call>()), best_points = 0
+  var calls = Beach.all.map(_ => List<Call>()), best_points: Points = 0
   for at, evening in played.evenings {
     day = truth.days[at]
     var best = Forecast.even()
@@ -103,6 +104,6 @@ pub table Rank | title: Str            | percent_of_best: Percent {
   legend       | "Legend of the Coast" | 55
 }
 
-pub fn rank(points: Int, best_points: Int) -> Rank {
+pub fn rank(points: Points, best_points: Points) -> Rank {
   Rank.all.last_where(each => points * 100 >= best_points * each.percent_of_best) else :blow_in
 }

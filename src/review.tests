@@ -66,8 +66,11 @@ test "the bands count the chances at visited beaches only" {
 }
 
 test "rank goes by the share of the best score" {
-  expect [-500, 99, 100, 250, 400, 550, 1200].map(points => rank(points, 1000))
+  scores: List<Points> = [-500, 99, 100, 250, 400, 550, 1200]
+  expect scores.map(points => rank(points, 1000))
     == [:blow_in, :blow_in, :grommet, :weekender, :local, :legend, :legend]
+  near_misses: List<Points> = [99.99, 249.99, 399.99, 549.99]
+  expect near_misses.map(points => rank(points, 1000)) == [:blow_in, :grommet, :weekender, :local]
 }
 
 // Scales each buoy's reading by the gains of the three most similar days, as a player might.
@@ -85,7 +88,7 @@ fn from_notebook(entries: [Entry], morning: Morning) -> Chances {
 }
 
 test "learning from the notebook pays, and a fixed guess doesn't" {
-  var learned = 0, guessed = 0, best = 0
+  var learned: Points = 0, guessed: Points = 0, best: Points = 0
   for seed in 0..20 {
     (learner, review) =
       play(seed, (now, beach) => from_notebook(entries_for(now.evenings, beach), now.morning()))

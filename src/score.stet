@@ -2,14 +2,17 @@
 import ./chances { Chances }
 import ./surf { Surf }
 
+// Points are never rounded, since a forecaster could then gain by shading a number.
+pub type Points = Decimal(2)
+
 // An even forecast misses by this much, whatever happens.
 const even_miss = 7500
 
-pub fn points(chances: Chances, outcome: Surf) -> Int {
-  // Points are hundredths of what was gained on an even forecast, to the nearest whole one.
-  claim -50 < result * 100 - (7500 - miss(chances, outcome)) <= 50
+pub fn points(chances: Chances, outcome: Surf) -> Points {
+  // Points are hundredths of what was gained on an even forecast.
+  claim result.units == 7500 - miss(chances, outcome)
 
-  (even_miss - miss(chances, outcome) + 50).floor_div(100)
+  Points.units(even_miss - miss(chances, outcome))
 }
 
 // The squared distance from a forecast that was certain and right.
@@ -20,19 +23,21 @@ fn miss(chances: Chances, outcome: Surf) -> Int {
   })
 }
 
-spec fn expected_miss(belief: Chances, published: Chances) -> Int {
-  belief.percent(:flat) * miss(published, :flat)
-    + belief.percent(:small) * miss(published, :small)
-    + belief.percent(:good) * miss(published, :good)
-    + belief.percent(:wild) * miss(published, :wild)
+// The total, in hundredths of a point, over 100 days that turn out as the forecaster believes.
+spec fn expected_score(belief: Chances, published: Chances) -> Int {
+  belief.percent(:flat) * points(published, :flat).units
+    + belief.percent(:small) * points(published, :small).units
+    + belief.percent(:good) * points(published, :good).units
+    + belief.percent(:wild) * points(published, :wild).units
 }
 
-// Nobody can expect to gain by publishing something other than what they believe.
+// Anyone who publishes something other than what they believe can expect to score less.
 pub proof fn honesty_scores_best(belief: Chances, published: Chances) {
-  claim expected_miss(belief, belief) <= expected_miss(belief, published)
+  require published != belief
+  claim expected_score(belief, published) < expected_score(belief, belief)
 
   // What's lost is a sum of squares.
-  prove expected_miss(belief, published) - expected_miss(belief, belief)
+  prove expected_score(belief, belief) - expected_score(belief, published)
     == 100 * (
       squared_gap(belief, published, :flat) + squared_gap(belief, published, :small)
         + squared_gap(belief, published, :good) + squared_gap(belief, published, :wild)
@@ -44,7 +49,7 @@ spec fn squared_gap(a: Chances, b: Chances, size: Surf) -> Int {
 }
 
 spec fn square(n: Int) -> Int {
-  claim result >= 0
+  claim if n == 0 { result == 0 } else { result > 0 }
 
   n * n
 }

@@ -3,7 +3,7 @@
 import random { Rng }
 import ./coast { Beach, Coast, bank_count, beach_count, draw_coast }
 import ./forecast { Forecast }
-import ./score
+import ./score { Points }
 import ./surf { Height, size_of }
 import ./surfers { Surfer, goes_to }
 import ./weather { Conditions, Morning }
@@ -82,13 +82,18 @@ pub fn Season.revealed(self) -> Truth? {
   if @is_over() { @truth } else { none }
 }
 
-pub fn Season.points(self) -> Int { @evenings.sum(evening => evening.points()) }
+pub fn Season.points(self) -> Points { @evenings.sum(evening => evening.points()) }
 
 pub fn Evening.report(self, beach: Beach) -> Height? { @reports[Int(beach)] }
 
 // A beach without a report isn't scored, since its points would give its waves away.
-pub fn Evening.points_at(self, beach: Beach) -> Int? {
+pub fn Evening.points_at(self, beach: Beach) -> Points? {
+  claim match @reports[Int(beach)] {
+    some(waves) => result == score.points(@forecast.rows[Int(beach)], size_of(waves))
+    none => result is none
+  }
+
   score.points(@forecast.at(beach), size_of(try @report(beach)))
 }
 
-pub fn Evening.points(self) -> Int { Beach.all.filter_map(beach => @points_at(beach)).sum() }
+pub fn Evening.points(self) -> Points { Beach.all.filter_map(beach => @points_at(beach)).sum() }

@@ -83,6 +83,16 @@ test "the evening has a report from the beach that was visited, and no other" {
   expect screen.count("no report") == 5
 }
 
+test "points that aren't whole are shown in full" {
+  // Seed 7 opens with small surf at Cape Drongo.
+  (keys, points) =
+    each(("064{left}[", "+43.78"), ("0640", "+43"), ("6040", "-77"), ("046{left}+", "-9.5"))
+  screen = screen_after("{keys}\r")
+  expect line_with(screen, "Evening of").ends_with("Score {points}")
+  expect line_with(screen, "It came in").ends_with("Today {points}")
+  expect line_with(screen, "Cape Drongo").ends_with("% {points}")
+}
+
 test "each morning starts from an even table" {
   screen = screen_after("0550\r ")
   expect screen.contains("Morning of day 2 of 28") and screen.count("nobody") == 6
@@ -152,7 +162,7 @@ test "any call can be set beside its true odds and its waves" {
 test "the summary has the score and the seed, and leads back to the coastline" {
   var player = at_review()
   screen = player.press("  ")
-  expect line_with(screen, "You scored").contains("{player.game.season.points()}.")
+  expect line_with(screen, "You scored").contains("{player.game.season.points().to_int(:down)}.")
   expect screen.contains("--seed 7") and screen.count("56 times") == 2
   expect player.press(" ").contains("The coastline")
 }

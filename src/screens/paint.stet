@@ -1,6 +1,7 @@
 // The colours and small drawings that the screens share.
 import extra/tui { Color, Frame, Style }
 import ../chances { Chances }
+import ../score { Points }
 import ../surf { Surf }
 
 pub const page_columns = 80
@@ -29,7 +30,7 @@ table surf_shade(size: Surf) -> Str {
 
 pub fn surf_style(size: Surf) -> Style { Style { color: surf_color(size) } }
 
-pub fn title_bar(edit page: Frame, heading: Str, points: Int) {
+pub fn title_bar(edit page: Frame, heading: Str, points: Points) {
   page.put(0, 0, " CALL THE SURF".pad_end(page_columns), Style { ..banner, bold: true })
   centered(edit page, page_columns / 2, 0, heading, banner)
   right_aligned(edit page, page_columns - 1, 0, "Score {signed(points)}", banner)
@@ -68,6 +69,7 @@ pub fn right_aligned(edit page: Frame, end: Int, row: Int, text: Str, style: Sty
   page.put(end - text.char_count(), row, text, style)
 }
 
-pub fn signed(points: Int) -> Text {
-  if points > 0 { "+{points}" } else { "{points}" }
+pub fn signed(points: Points) -> Text {
+  digits = points.text().without_trailing_zeros()
+  if points > 0 { "+{digits}" } else { digits }
 }

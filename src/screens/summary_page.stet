@@ -2,10 +2,11 @@
 import extra/tui { Frame, Style }
 import ../coast { Beach }
 import ../review { Band, Mark, Review, rank }
+import ../score { Points }
 import ./marks { mark_label, mark_style, mark_symbol }
 import ./paint { accent, bold, faint, plain, rule, signed }
 
-pub fn draw(edit page: Frame, judged: Review, points: Int, seed: u32) {
+pub fn draw(edit page: Frame, judged: Review, points: Points, seed: u32) {
   page.put(2, 2, "The locals call you a ", plain)
   page.append(rank(points, judged.best_points).title, Style { ..accent, bold: true })
   page.put(2, 4, "You scored {signed(points)}.", bold)
