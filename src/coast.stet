@@ -1,7 +1,7 @@
 // The six beaches, and the hidden habits that turn a swell into their waves.
 import random { Rng }
 import ./chances { Chances, Percent }
-import ./surf { Height, size_of }
+import ./surf { Height, Surf, size_of }
 import ./weather { Buoy, Conditions, Direction, Morning, Tide, Wind, pick }
 
 // From west to east.
@@ -49,14 +49,42 @@ pub fn Habits.waves(self, conditions: Conditions, banks: Banks) -> Height {
 
 // What someone who knew these habits would forecast from the same buoys.
 pub fn Habits.true_odds(self, morning: Morning) -> Chances {
+  claim every size: Surf {
+    result.percent(size)
+      == 2 * banks_giving(self, morning.if_right(:shelf), size, 25)
+        + banks_giving(self, morning.if_right(:bight), size, 25)
+        + banks_giving(self, morning.if_right(:strait), size, 25)
+  }
+
   var percents: [Percent; 4] = [0; 4]
-  for buoy in Buoy.all {
+  for at, buoy in Buoy.all {
+    invariant every size: Surf {
+      percents[Int(size)]
+        == 2 * banks_giving(self, morning.if_right(:shelf), size, if at > 0 { 25 } else { 0 })
+          + banks_giving(self, morning.if_right(:bight), size, if at > 1 { 25 } else { 0 })
+          + banks_giving(self, morning.if_right(:strait), size, if at > 2 { 25 } else { 0 })
+    }
+
+    spec before = percents
     for banks in 0..bank_count {
+      invariant every size: Surf {
+        percents[Int(size)]
+          == before[Int(size)]
+            + buoy.quarters * banks_giving(self, morning.if_right(buoy), size, banks)
+      }
+
       percents[Int(size_of(@waves(morning.if_right(buoy), banks)))] += buoy.quarters
     }
   }
 
   Chances.from(percents) else panic("four quarters of 25 banks make 100")
+}
+
+// How many of the first `count` ways for the banks to lie give surf of this size.
+spec fn banks_giving(habits: Habits, conditions: Conditions, size: Surf, count: Int) -> Int {
+  if not 0 < count <= bank_count { return 0 }
+  banks_giving(habits, conditions, size, count - 1)
+    + if size_of(habits.waves(conditions, count - 1)) == size { 1 } else { 0 }
 }
 
 // In the order of `Beach.all`.

@@ -19,6 +19,19 @@ test "direction, tide and wind each change the waves" {
   expect habits.waves(Conditions { ..ideal, wind: :south }, usual_banks) == 19
 }
 
+test "the mouth, the seabed and the banks each scale the waves" {
+  // This swell is large enough that rounding hides nothing.
+  swells =
+    Direction.all.map(direction => Conditions { ..ideal, swell: Swell { height: 1000, direction } })
+  wide = Habits { ..habits, facing: :west }
+  narrow = Habits { ..wide, mouth: :narrow }
+  expect swells.map(day => wide.waves(day, usual_banks)) == [1449, 1232, 942, 652, 435]
+  expect swells.map(day => narrow.waves(day, usual_banks)) == [1666, 1014, 507, 290, 145]
+  expect Seabed.all.map(seabed => Habits { ..wide, seabed }.waves(swells[0], usual_banks))
+    == [1104, 1449, 1863]
+  expect [0, 24].map(banks => wide.waves(swells[0], banks)) == [1101, 1797]  // 24% either way
+}
+
 test "no day beats the one that a beach likes" (
   beach: Habits,
   direction: Direction,
@@ -63,4 +76,13 @@ test "every swell, tide and wind suits some beach" (seed: u32) {
   expect Direction.all.all(direction => beaches.any(beach => beach.facing == direction))
   expect Tide.all.all(tide => beaches.any(beach => beach.tide == tide))
   expect Wind.all.all(wind => beaches.any(beach => beach.wind == wind))
+}
+
+test "a beach's name says nothing of its habits" {
+  var rng = random.new(1)
+  at = each(0..beach_count)
+  dealt = List.filled_by(100, _ => draw_coast(edit rng)[at])
+  expect Set.of(dealt.map(beach => beach.facing)).size == 5
+  expect Set.of(dealt.map(beach => (beach.mouth, beach.seabed))).size == 2 * 3
+  expect Set.of(dealt.map(beach => (beach.tide, beach.wind))).size == 3 * 4
 }

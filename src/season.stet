@@ -1,12 +1,12 @@
 // A season's play. All of its waves are drawn before the first morning, and only this module can
 // see them until the last forecast is in.
 import random { Rng }
-import ./coast { Beach, Coast, bank_count, beach_count, draw_coast }
+import ./coast { Banks, Beach, Coast, bank_count, beach_count, draw_coast }
 import ./forecast { Forecast }
 import ./score { Points }
 import ./surf { Height, size_of }
 import ./surfers { Surfer, goes_to }
-import ./weather { Conditions, Morning }
+import ./weather { Buoy, Conditions, Morning }
 
 pub const day_count = 28
 
@@ -17,11 +17,19 @@ pub data Truth { coast: Coast, days: List<Day> } where days.size == day_count
 pub data Evening { forecast: Forecast, conditions: Conditions, reports: [Height?; beach_count] }
 
 pub type Season { truth: Truth, pub readonly evenings: List<Evening> = [] }
+  claim every day in @truth.days { follows_habits(day, @truth.coast) }
   claim @evenings.size <= day_count
   claim every at in 0..@evenings.size { reports_truly(@evenings[at], @truth.days[at]) }
 
   // Nothing that the forecaster does changes a beach's habits, or any day's waves.
   claim every method { @truth == old @truth }
+
+// One buoy was right, and each beach's waves are what its habits make of that swell.
+spec fn follows_habits(day: Day, beaches: Coast) -> Bool {
+  (any buoy: Buoy { day.conditions == day.morning.if_right(buoy) }) and every at in 0..beach_count {
+    any banks: Banks { day.waves[at] == beaches[at].waves(day.conditions, banks) }
+  }
+}
 
 spec fn reports_truly(evening: Evening, day: Day) -> Bool {
   evening.conditions == day.conditions and every beach: Beach {
@@ -41,6 +49,8 @@ pub fn Season.new(seed: Int) -> Season {
 }
 
 fn Day.draw(edit rng: Rng, beaches: Coast) -> Day {
+  claim follows_habits(result, beaches)
+
   morning = Morning.draw(edit rng)
   conditions = morning.draw_conditions(edit rng)
   var waves: [Height; beach_count] = [0; beach_count]

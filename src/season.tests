@@ -58,3 +58,75 @@ test "no size of surf is rare, and none is a safe guess" {
     expect 10 <= sizes.count(found => found == size) * 100 / sizes.size <= 40
   }
 }
+
+// The seeds are fixed, so these counts are the same on every run. Each is allowed four standard
+// deviations, which any fair way of drawing the days would meet.
+fn is_near(count: Int, expected: F64) -> Bool {
+  (F64(count) - expected).abs() <= 4.0 * expected.sqrt()
+}
+
+test "surf turns up as often as its true odds say, whether they're long or short" {
+  // For each size, and each fifth of the way from 0% to 100%.
+  var happened = [[0; 5]; 4], percents = [[0; 5]; 4]
+  for seed in 0..300 {
+    truth = Season.new(seed).truth
+    for day in truth.days {
+      for at, habits in truth.coast {
+        odds = habits.true_odds(day.morning)
+        for index, size in Surf.all {
+          band = min(odds.percent(size) / 20, 4)
+          percents[index][band] += odds.percent(size)
+          if size_of(day.waves[at]) == size { happened[index][band] += 1 }
+        }
+      }
+    }
+  }
+
+  for index in 0..4 {
+    for band in 0..5 {
+      expect is_near(happened[index][band], F64(percents[index][band]) / 100.0)
+    }
+  }
+}
+
+test "the banks lie each of their 25 ways equally often" {
+  var lies = List<Int>()
+  for seed in 0..2000 {
+    truth = Season.new(seed).truth
+    for day in truth.days {
+      for at, habits in truth.coast {
+        // The waves only show how the banks lay if no two ways give the same height.
+        heights = List.filled_by(25, banks => habits.waves(day.conditions, banks))
+        if Set.of(heights).size < 25 { continue }
+        lies.push(heights.find(day.waves[at]) else panic("no banks give these waves"))
+      }
+    }
+  }
+
+  expect lies.size > 2000
+  for banks in 0..25 {
+    expect is_near(lies.count(each => each == banks), F64(lies.size) / 25.0)
+  }
+}
+
+// 1 if the banks made the waves bigger than usual, -1 if smaller, and otherwise 0.
+fn Truth.luck(self, day: Size, beach: Size) -> Int {
+  (@days[day].waves[beach] - @coast[beach].waves(@days[day].conditions, 12)).sign()
+}
+
+test "the banks at one beach say nothing of those at the next, or of tomorrow's" {
+  (days_on, beaches_on) = each((0, 1), (1, 0))
+  var agreed = 0, compared = 0
+  for seed in 0..100 {
+    truth = Season.new(seed).truth
+    for day in 0..27 {
+      for beach in 0..5 {
+        product = truth.luck(day, beach) * truth.luck(day + days_on, beach + beaches_on)
+        if product != 0 { compared += 1 }
+        if product > 0 { agreed += 1 }
+      }
+    }
+  }
+
+  expect compared > 5000 and is_near(agreed, F64(compared) / 2.0)
+}

@@ -21,10 +21,17 @@ test "each buoy is right as often as it's said to be" {
 
   var rng = random.new(1)
   days = List.filled_by(4000, _ => morning.draw_conditions(edit rng))
-  buoy = each(Buoy.all)
-  expect (days.count(day => day == morning.if_right(buoy)) - 1000 * buoy.quarters).abs() < 100
+  (buoy, expected): (Buoy, Int) = each((:shelf, 2000), (:bight, 1000), (:strait, 1000))
+  expect (days.count(day => day == morning.if_right(buoy)) - expected).abs() < 100
 }
 
 test "winds wrap around the compass" {
   expect Wind.all.map(wind => wind.steps_from(:north)) == [0, 1, 2, 1]
+}
+
+test "mornings bring every swell direction, with every tide and wind" {
+  var rng = random.new(1)
+  mornings = List.filled_by(1000, _ => Morning.draw(edit rng))
+  kinds = mornings.map(morning => (morning.reading(:shelf).direction, morning.tide, morning.wind))
+  expect Set.of(kinds).size == 5 * 3 * 4
 }
