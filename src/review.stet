@@ -26,6 +26,12 @@ pub type Review {
 
 // Returns none until the season is over.
 pub fn Review.of(played: Season) -> Review? {
+  claim if result is some(judged) {
+    played.revealed() == judged.truth
+  } else {
+    not played.is_over()
+  }
+
   truth = try played.revealed()
   var calls = Beach.all.map(_ => List<Call>()), best_points: Points = 0
   for at, evening in played.evenings {

@@ -62,6 +62,7 @@ pub fn Season.is_over(self) -> Bool { @evenings.size == day_count }
 
 pub fn Season.morning(self) -> Morning {
   require not @is_over()
+  claim result == @truth.days[@evenings.size].morning
 
   @truth.days[@evenings.size].morning
 }
@@ -76,7 +77,7 @@ pub fn Season.publish(edit self, forecast: Forecast) {
 }
 
 pub fn Day.evening(self, forecast: Forecast) -> Evening {
-  claim reports_truly(result, self)
+  claim reports_truly(result, self) and result.forecast == forecast
 
   var reports: [Height?; beach_count] = [none; beach_count]
   for surfer in Surfer.all {
@@ -107,3 +108,22 @@ pub fn Evening.points_at(self, beach: Beach) -> Points? {
 }
 
 pub fn Evening.points(self) -> Points { Beach.all.filter_map(beach => @points_at(beach)).sum() }
+
+// Two unfinished seasons that have shown the same so far can't be told apart by asking them,
+// whatever their habits, unseen waves, right buoys and days to come. Add any new query here.
+pub proof fn queries_keep_secrets(a: Season, b: Season) {
+  require a.evenings == b.evenings and a.evenings.size < day_count
+  require a.truth.days[a.evenings.size].morning == b.truth.days[a.evenings.size].morning
+  claim a.morning() == b.morning() and a.is_over() == b.is_over()
+  claim a.points() == b.points() and a.revealed() == b.revealed()
+}
+
+// An evening is the same, score and all, whatever the waves were where nobody went.
+pub proof fn evenings_keep_secrets(a: Day, b: Day, forecast: Forecast) {
+  require a.conditions == b.conditions
+  require every beach: Beach, surfer: Surfer {
+    if goes_to(surfer, forecast, beach) { a.waves[Int(beach)] == b.waves[Int(beach)] }
+  }
+
+  claim a.evening(forecast) == b.evening(forecast)
+}

@@ -1,3 +1,4 @@
+import ./coast { Habits }
 import ./helpers { Cuts, cut_forecast, row }
 import ./surf { Surf }
 import ./surfers { is_visited }
@@ -10,6 +11,46 @@ fn played(seed: Int, forecast: Forecast) -> Season {
   }
 
   season
+}
+
+// Returns a season that would have shown the same as this one so far, with all the rest drawn
+// again. A beach keeps its habits only if no others are found that would explain its reports.
+pub fn lookalike(real: Season, edit rng: Rng, has_seen_morning: Bool) -> Season {
+  others = List.filled_by(20, _ => draw_coast(edit rng)).flat_map(beaches => beaches)
+  beaches = Beach.all.map(beach => {
+    others.first_where(habits => real.evenings.all(evening => explains(habits, evening, beach)))
+      else real.truth.coast[Int(beach)]
+  })
+
+  var days = List.filled_by(day_count, _ => Day.draw(edit rng, beaches))
+  for at, evening in real.evenings {
+    days[at] = day_with(edit rng, beaches, real.truth.days[at].morning, evening.conditions)
+    for index, report in evening.reports {
+      if report is some(waves) { days[at].waves[index] = waves }
+    }
+  }
+
+  if has_seen_morning {
+    morning = real.morning()
+    conditions = morning.draw_conditions(edit rng)
+    days[real.evenings.size] = day_with(edit rng, beaches, morning, conditions)
+  }
+
+  var made = Season { truth: Truth { coast: beaches, days } }
+  for evening in real.evenings { made.publish(evening.forecast) }
+  expect made.truth != real.truth
+  made
+}
+
+fn explains(habits: Habits, evening: Evening, beach: Beach) -> Bool {
+  waves = evening.report(beach) else return true
+  any banks in 0..bank_count { habits.waves(evening.conditions, banks) == waves }
+}
+
+fn day_with(edit rng: Rng, beaches: Coast, morning: Morning, conditions: Conditions) -> Day {
+  var waves: [Height; beach_count] = [0; beach_count]
+  for at, habits in beaches { waves[at] = habits.waves(conditions, rng.below(bank_count)) }
+  Day { morning, conditions, waves }
 }
 
 test "whatever is published, a seed reveals the same coast and waves" (seed: Int, cuts: [Cuts; 6]) {

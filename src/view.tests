@@ -1,4 +1,6 @@
 // A Session runs the view with no terminal.
+import random
+import ./app { twin_of }
 import ./surf { Surf }
 
 const up = "\x1b[A"
@@ -13,10 +15,12 @@ fn Player.new(seed: u32 = 7) -> Player {
 }
 
 // Returns the text on the screen after these keys.
-fn Player.press(edit self, keys: Str) -> Text {
+fn Player.press(edit self, keys: Str) -> Text { @frame_after(keys).text() }
+
+fn Player.frame_after(edit self, keys: Str) -> Frame {
   @session.send_keys(keys, uses_alt: false)
   edit game = @game
-  @session.render((edit provider) => with ui.View = edit provider { show(edit game) }).text()
+  @session.render((edit provider) => with ui.View = edit provider { show(edit game) })
 }
 
 fn screen_after(keys: Str) -> Text {
@@ -208,4 +212,52 @@ test "the season that's revealed is the one that was dealt before any key" {
   var untouched = App.new(7).season
   for _ in 0..day_count { untouched.publish(Desk.new().draft) }
   expect at_review().game.season.revealed() == untouched.revealed()
+}
+
+// Gives these keys to the game and to its twin, and expects the same text and colours from both.
+fn expect_no_leak(game: App, edit rng: random.Rng, presses: [Text]) {
+  var real = Player { ..Player.new(), game }
+  var twin = Player { ..Player.new(), game: twin_of(game, edit rng) }
+  for keys in presses {
+    (shown, other) = (real.frame_after(keys), twin.frame_after(keys))
+    expect shown.text() == other.text() and shown.runs() == other.runs()
+  }
+}
+
+test "until the reveal, no screen depends on anything that's hidden" {
+  (seed, table_keys): (u32, List<Text>) = each(
+    (1, [""]),      // Nobody ever goes out.
+    (2, ["0550"]),  // One beach has all the reports.
+    (3, [" 0640", "", "   5005", "0460  3340", "", "     5500", "    5050"]),
+  )
+
+  each_beach: List<Text> = List.filled(6, down)
+  morning_tour = each_beach + ["n"] + each_beach + ["\x1b", "0550", "0005", "?", " ", "q", "n"]
+  var player = Player.new(seed), rng = random.new(0)
+  for day in 0..day_count {
+    expect_no_leak(player.game, edit rng, morning_tour)
+    expect player.press("{table_keys[day % table_keys.size]}\r").contains("Evening of")
+    expect_no_leak(player.game, edit rng, ["", "?", " ", "q", "n"])
+    _ = player.press(" ")
+  }
+}
+
+test "no other key gives anything away either" {
+  days = each(0, 5, 27)
+  var player = Player.new(), rng = random.new(0)
+  _ = player.press("0550\r ".repeat(days))
+  for _ in ["morning", "evening"] {
+    _ = player.press("")
+    for event in player.session.active_events() {
+      // These two move on to the next stage, where more is rightly shown.
+      if event is :key(:enter | :char(' '), _) { continue }
+      var real = Player { ..Player.new(), game: player.game }
+      var twin = Player { ..Player.new(), game: twin_of(player.game, edit rng) }
+      real.session.send_event(event)
+      twin.session.send_event(event)
+      expect real.frame_after("").runs() == twin.frame_after("").runs()
+    }
+
+    _ = player.press("\r")
+  }
 }
