@@ -1,7 +1,7 @@
 // Where the player is in the game. This module knows nothing of keys or drawing.
 import ./desk { Desk }
 import ./review { Review }
-import ./season { Season, day_count }
+import ./season { Season, day_count, is_same_sea }
 
 pub type Stage = morning | evening | over(Review)
 
@@ -25,6 +25,15 @@ pub type App {
   pub readonly chapter: Chapter = :coastline,
   pub readonly reviewed_day: Size = 0,
 }
+  // A review is only ever of this season, once it's over.
+  claim match @stage {
+    :morning => not @season.is_over()
+    :evening => not @season.evenings.is_empty()
+    :over(judged) => @season.revealed() == judged.truth
+  }
+
+  // A season's own claims don't stop it from being swapped for another.
+  claim every method { old @stage is :over(_) or is_same_sea(@season, old @season) }
 
 pub fn App.new(seed: u32) -> App { App { seed, season: Season.new(seed), desk: Desk.new() } }
 
@@ -38,6 +47,16 @@ pub fn App.move_reviewed_day(edit self, days: Int) {
 
 // Publishes the morning's forecast, goes on from the evening's reports, or starts the next season.
 pub fn App.advance(edit self) {
+  // What's published is what was on the desk, and nothing else adds or changes an evening.
+  claim match old @stage {
+    :morning => @stage is :evening
+      and @season.evenings.size == (old @season).evenings.size + 1
+      and @season.evenings[..@season.evenings.size - 1] == (old @season).evenings
+      and @season.evenings[@season.evenings.size - 1].forecast == (old @desk).draft
+    :evening => @season == old @season and (@stage is :over(_)) == @season.is_over()
+    :over(_) => @season.evenings.is_empty()
+  }
+
   match @stage {
     :morning => {
       @season.publish(@desk.draft)

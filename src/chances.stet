@@ -10,20 +10,40 @@ pub fn Chances.even() -> Chances { Chances { percents: [25, 25, 25, 25] } }
 
 // Takes the chances of flat, small, good and wild surf, in that order.
 pub fn Chances.from(percents: [Percent; 4]) -> Chances? {
+  claim match result {
+    some(row) =>
+      [row.percent(:flat), row.percent(:small), row.percent(:good), row.percent(:wild)] == percents
+    none => percents.sum() != 100
+  }
+
   if percents[0] + percents[1] + percents[2] + percents[3] != 100 { return none }
   Chances { percents }
 }
 
 pub fn Chances.percent(self, size: Surf) -> Percent { @percents[Int(size)] }
 
+// The type's claim is about what's stored. This is about what other modules read.
+pub proof fn adds_up(row: Chances) { claim Surf.all.sum(size => row.percent(size)) == 100 }
+
 // Sets one chance, and has the others make up the difference. Those in `held` change only when the
 // rest can't make it up, and then the earliest first, so that a row can be typed one number at a
 // time.
 pub fn Chances.set(edit self, size: Surf, percent: Percent, held: [Surf] = []) {
   claim @percent(size) == percent
+  claim never panics
+  claim terminates
 
-  while @percent(size) < percent { @move_point(@giver(size, held), size) }
-  while @percent(size) > percent { @move_point(size, @taker(size, held)) }
+  while @percent(size) < percent {
+    decreases percent - @percent(size)
+
+    @move_point(@giver(size, held), size)
+  }
+
+  while @percent(size) > percent {
+    decreases @percent(size) - percent
+
+    @move_point(size, @taker(size, held))
+  }
 }
 
 fn Chances.giver(self, size: Surf, held: [Surf]) -> Surf {

@@ -24,6 +24,9 @@ pub type Season { truth: Truth, pub readonly evenings: List<Evening> = [] }
   // Nothing that the forecaster does changes a beach's habits, or any day's waves.
   claim every method { @truth == old @truth }
 
+// Lets another module's claims say that the habits and waves are unchanged, without seeing them.
+pub spec fn is_same_sea(a: Season, b: Season) -> Bool { a.truth == b.truth }
+
 // One buoy was right, and each beach's waves are what its habits make of that swell.
 spec fn follows_habits(day: Day, beaches: Coast) -> Bool {
   (any buoy: Buoy { day.conditions == day.morning.if_right(buoy) }) and every at in 0..beach_count {
