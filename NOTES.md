@@ -23,7 +23,7 @@
 - When a chance is set, those that haven't been typed in that row make up the difference first, and then the one typed longest ago.
 - Shaz needs 40% small, Davo 40% good, Kez 30% wild, and Minh 60% small and good together at a beach that the others aren't going to. Each takes their best chance. A tie goes to the beach nearest their home, and then to the western one.
 - A visited beach is scored once, however many went, by the Brier score: from -125 to +75, with 0 for an even spread. Points are exact, with up to two decimals, because rounding them would reward shading a number.
-- A call is overconfident if the sizes that it backed most were given at least 25 points more than their true odds. Otherwise it's timid if some size was given at least 25 fewer. Calls are judged only where someone went.
+- A call is overconfident if the sizes that it backed most were given at least 25 points more than their true odds. Only a size above 25% counts as backed, and sizes that were backed equally count together. Otherwise it's timid if some size was given at least 25 fewer. Calls are judged only where someone went.
 - A beach's verdict is its commonest mark, and needs seven visits. A tie goes to sound, and then to timid.
 - Rank goes by the share of what publishing the true odds would have scored, with steps at 10%, 25%, 40% and 55%.
 - A new season takes the next seed.

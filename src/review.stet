@@ -57,6 +57,21 @@ pub fn Review.of(played: Season) -> Review? {
 pub fn Review.calls_at(self, beach: Beach) -> [Call] { @calls[Int(beach)] }
 
 pub fn Call.mark(self) -> Mark {
+  // Calls are judged only where someone went, and only for being 25 points out.
+  claim (result is :unseen | :missed) == not @was_seen
+  claim (result is :missed) == (not @was_seen and 10 <= @waves < 20)
+  claim if result is :timid {
+    any size: Surf { @odds.percent(size) - @said.percent(size) >= 25 }
+  }
+
+  claim if result is :sound {
+    every size: Surf { @odds.percent(size) - @said.percent(size) < 25 }
+  }
+
+  // Nobody is blamed for publishing the true odds, or called overconfident for an even spread.
+  claim if @was_seen and @said == @odds { result is :sound }
+  claim if @said == Chances.even() { result is not :overconfident }
+
   if not @was_seen {
     return if size_of(@waves) is :good { :missed } else { :unseen }
   }
@@ -64,6 +79,11 @@ pub fn Call.mark(self) -> Mark {
   if Surf.all.any(size => @overrates(size)) { return :overconfident }
   if Surf.all.any(size => @odds.percent(size) - @said.percent(size) >= margin) { return :timid }
   :sound
+}
+
+pub proof fn luck_is_never_judged(call: Call, other_waves: Height) {
+  require call.was_seen
+  claim Call { ..call, waves: other_waves }.mark() == call.mark()
 }
 
 // A size that was backed is taken together with those that were backed at least as much, so that

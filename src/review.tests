@@ -1,5 +1,6 @@
 import ./helpers { Cuts, cut_row, row }
 import ./notebook { Entry, by_likeness, entries_for }
+import ./surfers { is_visited }
 import ./weather { Buoy, Morning }
 
 fn seen(said: Chances, odds: Chances) -> Call { Call { said, odds, waves: 15, was_seen: true } }
@@ -43,6 +44,13 @@ test "a beach's verdict is its commonest mark, once it has had seven visits" {
   expect verdict([timid; 6]) == :barely_looked
   expect verdict(List.filled(3, sound) + List.filled(4, timid)) == :mostly(:timid)
   expect verdict(List.filled(4, timid) + List.filled(4, sound)) == :mostly(:sound)
+
+  too_sure = seen(row(0, 0, 100, 0), Chances.even())
+  unseen = List.filled(20, Call { ..sound, was_seen: false })
+  expect verdict(List.filled(4, too_sure) + List.filled(4, timid)) == :mostly(:timid)
+  expect verdict(unseen + List.filled(4, too_sure) + List.filled(3, timid))
+    == :mostly(:overconfident)
+  expect verdict(unseen + List.filled(6, too_sure)) == :barely_looked
 }
 
 test "playing the true odds earns the best score, with no call faulted" {
@@ -98,4 +106,55 @@ test "learning from the notebook pays, and a fixed guess doesn't" {
   }
 
   expect rank(guessed, best) == :blow_in and learned * 4 > best
+}
+
+// The rule from NOTES.md, worked from the size that was backed most down to the least.
+fn plain_mark(said: Chances, odds: Chances) -> Mark {
+  pairs = Surf.all.map(size => (said.percent(size), odds.percent(size))).sorted().reversed()
+  var excess = 0
+  for at, (given, due) in pairs {
+    excess += given - due
+    is_tied_with_next = pairs.get(at + 1)?.0 == given
+    if given > 25 and not is_tied_with_next and excess >= 25 { return :overconfident }
+  }
+
+  if pairs.any(((given, due)) => due - given >= 25) { :timid } else { :sound }
+}
+
+test "any call gets the mark that the plain rule gives" (said: Cuts, odds: Cuts) {
+  expect seen(cut_row(said), cut_row(odds)).mark() == plain_mark(cut_row(said), cut_row(odds))
+}
+
+test "a size counts as backed above 25%, and sizes that are backed equally count together" {
+  expect seen(row(40, 25, 25, 10), row(20, 20, 20, 40)).mark() == :timid
+  expect seen(row(38, 26, 26, 10), row(20, 20, 20, 40)).mark() == :overconfident
+  expect seen(row(50, 50, 0, 0), row(25, 55, 20, 0)).mark() == :sound
+}
+
+test "each call has its own day's numbers, odds and waves, and whether anyone went" (
+  seed: u32,
+  cuts: [Cuts; 6],
+) {
+  (played, review) = play(seed, (now, beach) => cut_row(cuts[(now.evenings.size + Int(beach)) % 6]))
+  for at, beach in Beach.all {
+    expect review.calls_at(beach) == List.filled_by(28, day => Call {
+      said: cut_row(cuts[(day + at) % 6]),
+      odds: review.truth.coast[at].true_odds(review.truth.days[day].morning),
+      waves: review.truth.days[day].waves[at],
+      was_seen: is_visited(played.evenings[day].forecast, beach),
+    })
+  }
+}
+
+test "a chance on the edge of a band is counted in the right one" {
+  (chances, counts): (Chances, List<Int>) = each(
+    (row(14, 15, 54, 17), [28, 56, 28, 0, 0]),
+    (row(34, 0, 55, 11), [56, 28, 0, 28, 0]),
+    (row(35, 0, 65, 0), [56, 0, 28, 28, 0]),
+    (row(26, 0, 74, 0), [56, 28, 0, 28, 0]),
+    (row(25, 0, 75, 0), [56, 28, 0, 0, 28]),
+  )
+
+  (_, review) = play(1, (_, beach) => if beach is :esky { chances } else { Chances.even() })
+  expect review.bands().map(band => Int(band.count)) == counts
 }
