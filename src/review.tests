@@ -5,7 +5,7 @@ import ./weather { Buoy, Morning }
 
 fn seen(said: Chances, odds: Chances) -> Call { Call { said, odds, waves: 15, was_seen: true } }
 
-fn play(seed: Int, forecaster: fn(Season, Beach) -> Chances) -> (Season, Review) {
+pub fn play(seed: Int, forecaster: fn(Season, Beach) -> Chances) -> (Season, Review) {
   var played = Season.new(seed)
   while not played.is_over() {
     expect Review.of(played) is none
@@ -16,6 +16,28 @@ fn play(seed: Int, forecaster: fn(Season, Beach) -> Chances) -> (Season, Review)
 
   review = Review.of(played) else panic("the season is over")
   (played, review)
+}
+
+pub type Manner = honest | hedging | reckless | brief
+
+// Reviews a season in which one beach was forecast in this manner, and nobody was sent elsewhere.
+pub fn review_of_one_beach(chosen: Beach, manner: Manner) -> Review {
+  (_, first) = play(3, (_, _) => Chances.even())
+  (_, review) = play(3, (now, beach) => {
+    if beach != chosen { return Chances.even() }
+    odds = first.truth.coast[Int(beach)].true_odds(now.morning())
+    match manner {
+      :honest => odds
+      :hedging => {
+        hedged = Surf.all.map(size => (odds.percent(size) + 75) / 4)
+        row(100 - hedged[1..].sum(), hedged[1], hedged[2], hedged[3])
+      }
+      :reckless => if odds.percent(:wild) < 50 { row(0, 0, 0, 100) } else { row(0, 100, 0, 0) }
+      :brief => if now.evenings.size < 6 { row(0, 50, 50, 0) } else { Chances.even() }
+    }
+  })
+
+  review
 }
 
 test "a call is marked against the true odds" {

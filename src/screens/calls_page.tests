@@ -1,0 +1,54 @@
+import extra/term_ui as ui
+import ../helpers { row }
+import ../review { Manner, review_of_one_beach }
+import ./reading { drawn, words_at }
+
+table look_of(mark: Mark) -> (Str, Str) {
+  :sound         => ("●", "sound")
+  :timid         => ("▼", "timid")
+  :overconfident => ("▲", "overconfident")
+  :unseen        => ("·", "nobody went")
+  :missed        => ("*", "good surf missed")
+}
+
+test "each beach has its verdict, and a mark for each day that the key explains" {
+  (manner, expected): (Manner, Text) =
+    each((:honest, "well read"), (:hedging, "too timid"), (:reckless, "too sure"))
+  judged = review_of_one_beach(:esky, manner)
+  page = drawn((edit blank) => draw(edit blank, judged, :drongo, 0))
+  expect words_at(page, 15) == "● sound ▼ timid ▲ overconfident · nobody went * good surf missed"
+  for at, beach in Beach.all {
+    marks = judged.calls_at(beach).map(call => look_of(call.mark()).0)
+    expect words_at(page, 3 + 2 * at) == "{beach.title} {marks.join(" ")}"
+    expect words_at(page, 4 + 2 * at) == if beach is :esky { expected } else { "never looked" }
+  }
+
+  for day in [1, 8, 15, 22] { expect words_at(page, 2, day_column(day - 1), 2) == "{day}" }
+}
+
+test "the chosen call is picked out, and set beside its odds and its day" {
+  judged = review_of_one_beach(:esky, each(Manner.hedging, :reckless))
+  beach = each(Beach.esky, :drongo)
+  for day, call in judged.calls_at(beach) {
+    page = drawn((edit blank) => draw(edit blank, judged, beach, day))
+    (symbol, label) = look_of(call.mark())
+    expect ui.highlighted_text(page).trim() == symbol
+    expect words_at(page, 17).contains(" {beach.title}, day {day + 1}: {label} ")
+
+    today = judged.truth.days[day].conditions
+    expect words_at(page, 18)
+      == "{metres(today.swell.height)} from {today.swell.direction.label}, {today.tide.name} tide, "
+        + "wind from {today.wind.label}. "
+        + "It was {size_of(call.waves).name.upper_ascii()} {metres(call.waves)}"
+    expect words_at(page, 19) == "flat small good wild"
+    expect words_at(page, 20, 0, 47) == "You said {percents(call.said)}"
+    expect words_at(page, 21, 0, 47) == "True odds {percents(call.odds)}"
+  }
+}
+
+fn percents(shown: Chances) -> Text { Surf.all.map(size => "{shown.percent(size)}%").join(" ") }
+
+test "a bar gives each size its share" {
+  page = drawn((edit blank) => chances_bar(edit blank, 0, 0, 10, row(10, 20, 30, 40)))
+  expect words_at(page, 0) == "░▒▒▓▓▓████"
+}

@@ -1,0 +1,42 @@
+import ../review { Manner, review_of_one_beach }
+import ./reading { drawn, words_at }
+
+test "the summary ranks the score against the true odds' score" {
+  (percent, title) = each(
+    (0, "Blow-in"),
+    (11, "Grommet"),
+    (26, "Weekend Warrior"),
+    (41, "Local"),
+    (56, "Legend of the Coast"),
+  )
+
+  judged = review_of_one_beach(:esky, :honest)
+  points = (judged.best_points * percent).div(100, :down)
+  page = drawn((edit blank) => draw(edit blank, judged, points, 3))
+  expect words_at(page, 2, 0, 50) == "The locals call you a {title}"
+  expect words_at(page, 4, 0, 50) == "You scored {signed(points)}."
+  expect words_at(page, 5, 0, 50) == "The true odds would have scored {signed(judged.best_points)}."
+}
+
+test "the summary counts each mark" {
+  judged = review_of_one_beach(:esky, each(Manner.all))
+  page = drawn((edit blank) => draw(edit blank, judged, 0, 3))
+  marks = Beach.all.flat_map(beach => judged.calls_at(beach).map(call => call.mark()))
+  lines: List<(Mark, Text)> = [
+    (:sound, "● sound"),
+    (:timid, "▼ timid"),
+    (:overconfident, "▲ overconfident"),
+    (:unseen, "· nobody went"),
+    (:missed, "* good surf missed"),
+  ]
+  for at, (mark, label) in lines {
+    expect words_at(page, 2 + at, 52, 28) == "{marks.count(other => other == mark)} {label}"
+  }
+}
+
+test "a band shows what was said above what came true" {
+  band = Band { low: 35, high: 54, count: 20, said: 800, came_true: 2 }
+  page = drawn((edit blank) => draw_band(edit blank, 0, band))
+  expect words_at(page, 0) == "35-54% you said 40% {"▒".repeat(20)}"
+  expect words_at(page, 1) == "20 times came true 10% {"█".repeat(5)}"
+}
