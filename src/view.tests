@@ -1,7 +1,11 @@
 // A Session runs the view with no terminal.
 import random
 import ./app { twin_of }
+import ./coast { Beach }
+import ./screens/reading { words_at }
+import ./season { Evening }
 import ./surf { Surf }
+import ./weather { Direction, Tide, Wind }
 
 const up = "\x1b[A"
 const down = "\x1b[B"
@@ -116,6 +120,48 @@ test "the notebook fills only for the beach that was visited" {
 
   unvisited = player.press(down)
   expect unvisited.contains("Nobody has been here yet") and not unvisited.contains("×")
+}
+
+// What a line of the notebook should end with, for these evenings.
+fn average_at(beach: Beach, evenings: [Evening]) -> Text {
+  gains = evenings.filter_map(evening => {
+    F64(try evening.reports[Int(beach)]) / F64(evening.conditions.swell.height)
+  })
+
+  if gains.is_empty() {
+    " ?"
+  } else {
+    " ×{(gains.sum() / F64(gains.size)).to_fixed(1)}({gains.size})"
+  }
+}
+
+test "all season, each beach's notebook averages its own reports" {
+  var player = Player.new(each(1, 2))
+  for day in 1..day_count {
+    _ = player.press(["0640 6040 5005", "   0640 6040", " 0550    3340"][day % 3] + "\r ")
+    seen = player.game.season.evenings
+    for beach in Beach.all {
+      page = player.frame_after(if beach is :drongo { "" } else { down })
+      if seen.all(evening => evening.report(beach) is none) { continue }
+      for at, direction in Direction.all {
+        expect words_at(page, 18 + at, 1, 14).ends_with(
+          average_at(beach, seen.filter(was => was.conditions.swell.direction == direction))
+        )
+      }
+
+      for at, tide in Tide.all {
+        expect words_at(page, 18 + at, 15, 14)
+          .ends_with(average_at(beach, seen.filter(was => was.conditions.tide == tide)))
+      }
+
+      for at, wind in Wind.all {
+        expect words_at(page, 18 + at, 29, 14)
+          .ends_with(average_at(beach, seen.filter(was => was.conditions.wind == wind)))
+      }
+    }
+
+    _ = player.press(down)
+  }
 }
 
 test "the full notebook has room for every report, and leaves the draft alone" {
