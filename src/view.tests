@@ -4,7 +4,7 @@ import ./app { twin_of }
 import ./coast { Beach }
 import ./screens/reading { words_at }
 import ./season { Evening }
-import ./surf { Surf }
+import ./surf { Surf, metres }
 import ./weather { Direction, Tide, Wind }
 
 const up = "\x1b[A"
@@ -50,6 +50,21 @@ test "the morning shows each buoy's reading, the tide and the wind" {
   }
 
   expect screen.contains("{morning.tide.name} tide, wind from {morning.wind.label}")
+}
+
+test "the morning states the rules that the game keeps" {
+  var player = Player.new()
+  page = player.frame_after("")
+  expect List.filled_by(3, at => words_at(page, 2 + at, 32, 22))
+    == ["right 50% of days", "right 25% of days", "right 25% of days"]
+  expect List.filled_by(4, at => words_at(page, 2 + at, 54, 26)) == [
+    "Shaz needs 40% small",
+    "Davo needs 40% good",
+    "Kez needs 30% wild",
+    "Minh needs 60% small+good",
+  ]
+  expect words_at(page, 7) == "flat small good wild"
+  expect words_at(page, 8, 0, 47) == "0-0.4 0.5-0.9 1-1.9 2 m+"
 }
 
 test "each key edits the table" {
@@ -99,6 +114,32 @@ test "points that aren't whole are shown in full" {
   expect line_with(screen, "Evening of").ends_with("Score {points}")
   expect line_with(screen, "It came in").ends_with("Today {points}")
   expect line_with(screen, "Cape Drongo").ends_with("% {points}")
+}
+
+test "each day shows its own readings and reports, and adds their points to the score" {
+  var player = Player.new(), mornings = List<Text>(), evenings = List<Text>()
+  for _ in 0..day_count {
+    mornings.push(player.press(""))
+    evenings.push(player.press("0550 5005\r"))
+    _ = player.press(" ")
+  }
+
+  truth = player.game.season.revealed() else panic("the season is over")
+  var total = 0
+  for at, day in truth.days {
+    for index, buoy in ["Shelf", "Bight", "Strait"] {
+      swell = day.morning.readings[index]
+      expect line_with(mornings[at], buoy)
+        .contains("{metres(swell.height)} from {swell.direction.label} ")
+    }
+
+    expect line_with(evenings[at], "Cape Drongo").contains(" {metres(day.waves[0])} ")
+    expect line_with(evenings[at], "Galah Gap").contains(" {metres(day.waves[2])} ")
+    total += if 5 <= day.waves[0] < 20 { 25 } else { -75 }
+    total += if 5 <= day.waves[2] < 20 { -75 } else { 25 }
+    expect line_with(evenings[at], "Evening of day {at + 1} ")
+      .ends_with("Score {if total > 0 { "+" } else { "" }}{total}")
+  }
 }
 
 test "each morning starts from an even table" {
