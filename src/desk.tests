@@ -18,6 +18,14 @@ test "when a row is typed again, its older numbers give way" {
   expect desk.draft.at(:drongo) == row(60, 30, 10, 0)
 }
 
+test "what was typed is forgotten in another row, or once the row is evened out" {
+  var desk = Desk.new()
+  desk.enter(40)
+  if each(false, true) { desk.reset_row() } else { desk.move_down(1) }
+  desk.enter(70)
+  expect desk.draft.at(desk.beach) == row(10, 70, 10, 10)
+}
+
 test "a nudge stops at 0 and at 100" {
   var desk = Desk.new()
   for _ in 0..30 { desk.nudge(5) }

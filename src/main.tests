@@ -16,7 +16,7 @@ test "q quits, and the terminal is put back" {
   Stdin.after(1s, "+")
   Stdin.after(2s, "q")
   expect main() == 0 and Terminal.mode is :normal
-  expect Stdout.out.contains("CALL THE SURF")
+  expect Stdout.out.contains("CALL THE SURF") and Stdout.out.contains("How to play")
 }
 
 test "Ctrl-C isn't a success" {
@@ -43,4 +43,12 @@ test "--seed chooses the season" {
   Stdin.after(1s, " " + "\r ".repeat(28) + "  ")
   Stdin.after(2s, "Nq")
   expect main() == 0 and Stdout.out.contains("4294967295")
+}
+
+test "without a seed, the season is a random one" {
+  Random.below.answer_next(654321)
+  run_as_written()
+  Stdin.after(1s, " " + "\r ".repeat(28) + "  ")
+  Stdin.after(2s, "q")
+  expect main() == 0 and Stdout.out.contains("654321")
 }

@@ -171,3 +171,8 @@ test "the banks at one beach say nothing of those at the next, or of tomorrow's"
 
   expect compared > 5000 and is_near(agreed, F64(compared) / 2.0)
 }
+
+test "different seeds deal different seasons" (seed: u32) {
+  other = seed +% each(1, 1000, 65536)
+  expect Season.new(seed).truth != Season.new(other).truth
+}

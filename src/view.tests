@@ -76,9 +76,18 @@ test "each key edits the table" {
     ("5 -[", "Dead Ute Bay 19% 27% 27% 27%"),
     ("]]]", "Cape Drongo 28% 24% 24% 24%"),
     ("{up}{left}a", "Lost Thong 0% 0% 0% 100%"),
+    ("0091", "Cape Drongo 0% 0% 90% 10%"),
     ("ax", "Cape Drongo 25% 25% 25% 25%"),
   )
   expect screen_after(keys).words().list().join(" ").contains(expected)
+}
+
+test "the cursor marks the cell that a key would set, and each row has its own bar" {
+  var player = Player.new()
+  page = player.frame_after("0550" + "1261{up}{left}{left}")
+  expect ui.highlighted_text(page).trim() == "60%" and words_at(page, 10).starts_with("▸ Dead Ute")
+  expect [9, 10].map(row => words_at(page, row, 47, 20))
+    == ["▒▒▒▒▒▒▒▒▒▒▓▓▓▓▓▓▓▓▓▓", "░░▒▒▒▒▓▓▓▓▓▓▓▓▓▓▓▓██"]
 }
 
 test "the table shows who its numbers would persuade" {
@@ -130,7 +139,7 @@ test "each day shows its own readings and reports, and adds their points to the 
     for index, buoy in ["Shelf", "Bight", "Strait"] {
       swell = day.morning.readings[index]
       expect line_with(mornings[at], buoy)
-        .contains("{metres(swell.height)} from {swell.direction.label} ")
+        .contains("{metres(swell.height)} from {swell.direction.label} {swell.direction.arrow}")
     }
 
     expect line_with(evenings[at], "Cape Drongo").contains(" {metres(day.waves[0])} ")
@@ -212,6 +221,14 @@ test "the full notebook has room for every report, and leaves the draft alone" {
   expect line_with(player.press("\x1b"), "Cape Drongo").contains("10% 20% 60% 10%")
 }
 
+test "the full notebook follows the chosen beach, and n closes it" {
+  var player = Player.new()
+  expect player.press("0550 5005\r 0550\r n").contains("Cape Drongo: 2 reports ")
+  expect player.press(down).contains("Dead Ute Bay: 0 reports ")
+  expect player.press(down).contains("Galah Gap: 1 report ")
+  expect player.press("n").contains("Morning of day 3 ")
+}
+
 // A player who has just finished a season in which only Cape Drongo was ever visited.
 fn at_review() -> Player {
   var player = Player.new()
@@ -240,7 +257,8 @@ test "any call can be set beside its true odds and its waves" {
   var player = at_review()
   expect line_with(player.press(" "), "You said").starts_with("You said 0% 50% 50% 0% ")
 
-  screen = player.press("{up}{left}")
+  expect player.press(right).contains("Cape Drongo, day 2:")
+  screen = player.press("{up}{left}{left}")
   truth = player.game.season.revealed() else panic("the season is over")
   odds = truth.coast[5].true_odds(truth.days[27].morning)
   height = truth.days[27].waves[5]
@@ -258,6 +276,11 @@ test "the summary has the score and the seed, and leads back to the coastline" {
   expect player.press(" ").contains("The coastline")
 }
 
+test "the summary has the player's own score, and not the true odds'" {
+  var player = Player.new()
+  expect player.press("\r ".repeat(28) + "  ").contains("You scored 0.")
+}
+
 test "help opens over the forecast, and leaves it as it was" {
   var player = Player.new()
   before = player.press("1261")
@@ -267,9 +290,9 @@ test "help opens over the forecast, and leaves it as it was" {
 
 test "q asks first only when a season would be lost" {
   var player = Player.new()
-  before = player.press("\r ")
+  before = player.press(each("\r ", "\r", "\r ".repeat(27) + "\r"))
   expect player.press("q9\r").contains("won't be saved")
-  expect player.press("n") == before and not player.session.has_quit()
+  expect player.press(each("n", "\x1b")) == before and not player.session.has_quit()
   _ = player.press("qy")
   expect player.session.has_quit()
 

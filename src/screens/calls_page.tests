@@ -49,6 +49,6 @@ test "the chosen call is picked out, and set beside its odds and its day" {
 fn percents(shown: Chances) -> Text { Surf.all.map(size => "{shown.percent(size)}%").join(" ") }
 
 test "a bar gives each size its share" {
-  page = drawn((edit blank) => chances_bar(edit blank, 0, 0, 10, row(10, 20, 30, 40)))
-  expect words_at(page, 0) == "░▒▒▓▓▓████"
+  page = drawn((edit blank) => draw_chances(edit blank, 0, "You said", row(10, 20, 30, 40)))
+  expect words_at(page, 0, 48, 28) == "░".repeat(3) + "▒".repeat(5) + "▓".repeat(9) + "█".repeat(11)
 }
