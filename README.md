@@ -17,12 +17,22 @@ The first page explains the game and its keys, and `?` brings it back. Press Spa
 Your notebook is below the table. `SE ×1.5(4)` means that in four reports with the swell from the south-east, this beach's waves averaged one and a half times the swell's height. A dot marks today's conditions.
 
 ## What's proved
-- Each beach's chances add up to exactly 100, and setting a chance gives it the number that was asked for.
-- Once a season is dealt, nothing changes a beach's habits or any day's waves.
-- Where the surfers go depends on the published table and nothing else.
-- A beach has a report exactly when a surfer went there, and the report has that day's real waves. Publishing leaves earlier reports alone.
-- A season refuses to reveal its coastline until the last forecast is in, and then reveals the real one.
-- At a beach that's scored, any numbers but the ones you believe have a lower expected score. It can still pay to stretch a number to get someone to go.
+- **Chances.** Each beach's chances add up to exactly 100. Setting one always works, and gives it the number that was asked for. Which of the others make up the difference is only tested.
+- **Waves.** Every day's swell is one buoy's reading, and its waves come from the season's one set of habits. Publishing never changes habits or waves, and no step of the game swaps its season before the review. The formula for the waves, and that the keys take only those steps, are only tested.
+- **Surfers.** Where each one goes depends on the published table and nothing else. They take their best chance if it's high enough, and otherwise stay home. Ties, and Minh's keeping away from the others, go as NOTES.md says. Where each one lives is only tested.
+- **Reports.** What's published is the table that was on the desk. A beach has a report exactly when a surfer went there, and the report has that day's real waves. Publishing leaves earlier reports alone.
+- **Secrets.** Until the last forecast is in, a season's readings, score and refusal to reveal itself are the same whatever its habits, its unseen waves, today's right buoy and its days to come. An evening doesn't depend on the waves where nobody went. Afterward the season reveals its real coastline. The proof covers the questions that a season answers today, so a new one has to be added to it. That the screens show nothing early is only tested.
+- **Score.** A beach is scored exactly when it has a report. There, any numbers but the ones you believe have a lower expected score. It can still pay to stretch a number to get someone to go. Adding up the points, and which heights count as which size, are only tested.
+- **True odds.** They count the 25 ways that the sandbanks can lie, twice for the shelf buoy and once for each other. That the days are drawn with those chances is only tested.
+- **Marks.** A call is judged only if someone went, and never by how the waves turned out. The true odds are always marked sound, and an even spread is never overconfident. A timid call gave some size at least 25 points too few, and a sound one didn't. Just when a call is overconfident, and that each call is set beside the right odds, are only tested.
+
+Apart from setting a chance, the proofs are about calls that return, and don't rule out a panic. Indexes, sums and publishing after the last day are checked at run time.
+
+The compiler also checks the limits in package.stet, so a screen can't deal a season or publish to a copy of one to see what's coming.
 
 ## What's only tested
-Which beach each surfer prefers, how habits make waves, the true odds, adding up the score, the notebook, the review's marks, and all of the keys and screens, including that they show nothing early. A simulated player checks that learning from the notebook pays, and test/run.stet plays a whole season of the built program.
+Besides the jobs named above: the notebook, verdicts, ranks and all of the keys and screens.
+- On each day of three seasons, the screens are compared with those of a twin season, which has shown the same so far and has everything hidden drawn again.
+- Over hundreds of seasons, surf has to turn up as often as its true odds say, and the sandbanks have to lie each way equally often.
+- The notebook's averages, and the reveal's words, bays and marks, are read back from the screen. Nothing checks that the colours are the right ones.
+- A simulated player checks that learning from the notebook pays, and test/run.stet plays a whole season of the built program.
