@@ -82,6 +82,11 @@ test "each key edits the table" {
   expect screen_after(keys).words().list().join(" ").contains(expected)
 }
 
+test "a typed chance is still held after a look at another beach" {
+  look = each("{down}{up}", "n{down}{up}n")
+  expect line_with(screen_after("08{look}3"), "Cape Drongo").contains(" 0% 70% 30% 0% ")
+}
+
 test "the cursor marks the cell that a key would set, and each row has its own bar" {
   var player = Player.new()
   page = player.frame_after("0550" + "1261{up}{left}{left}")
