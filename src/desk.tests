@@ -26,6 +26,24 @@ test "what was typed is forgotten in another row, or once the row is evened out"
   expect desk.draft.at(desk.beach) == row(10, 70, 10, 10)
 }
 
+// Sets a chance, or evens out the row if there's none.
+fn Desk.edit_at(edit self, beach: Beach, size: Surf, percent: Percent?) {
+  if beach != @beach { @move_down(Int(beach) - Int(@beach)) }
+  @move_right(Int(size) - Int(@size))
+  if percent is some(chance) { @set(chance) } else { @reset_row() }
+}
+
+test "a beach's chances depend only on its own edits, whatever is done between them" (
+  edits: List<(Beach, Surf, Percent?)>,
+) {
+  var together = Desk.new(), apart = Beach.all.map(_ => Desk.new())
+  for (beach, size, percent) in edits {
+    together.edit_at(beach, size, percent)
+    apart[Int(beach)].edit_at(beach, size, percent)
+    for at, desk in apart { expect together.draft.rows[at] == desk.draft.rows[at] }
+  }
+}
+
 test "a nudge stops at 0 and at 100" {
   var desk = Desk.new()
   for _ in 0..30 { desk.nudge(5) }
