@@ -8,15 +8,16 @@ pub type Desk {
   pub readonly draft: Forecast,
   pub readonly beach: Beach = :drongo,
   pub readonly size: Surf = :flat,
-  // The cells that were set since the cursor came to this row, the oldest first.
-  typed: List<Surf> = [],
+  // For each beach, the cells that have been set, the oldest first.
+  typed: List<List<Surf>>,
 }
 
-pub fn Desk.new() -> Desk { Desk { draft: Forecast.even() } }
+pub fn Desk.new() -> Desk {
+  Desk { draft: Forecast.even(), typed: List.filled(beach_count, []) }
+}
 
 pub fn Desk.move_down(edit self, rows: Int) {
   @beach = Beach.all[(Int(@beach) + rows).floor_mod(beach_count)]
-  @typed.clear()
 }
 
 pub fn Desk.move_right(edit self, columns: Int) {
@@ -40,12 +41,13 @@ pub fn Desk.nudge(edit self, points: Int) {
 
 pub fn Desk.set(edit self, percent: Percent) {
   size = @size
-  @typed.retain(other => other != size)
-  @draft.at(@beach).set(size, percent, held: @typed)
-  @typed.push(size)
+  edit held = @typed[Int(@beach)]
+  held.retain(other => other != size)
+  @draft.at(@beach).set(size, percent, held)
+  held.push(size)
 }
 
 pub fn Desk.reset_row(edit self) {
   @draft.at(@beach) = Chances.even()
-  @typed.clear()
+  @typed[Int(@beach)].clear()
 }

@@ -1,13 +1,15 @@
 import ./helpers { Cuts, cut_forecast, row }
 
-test "any table can be entered cell by cell" (cuts: [Cuts; 6]) {
-  wanted = cut_forecast(cuts)
+test "any table can be entered cell by cell, and then another over it" (tables: [[Cuts; 6]; 2]) {
   var desk = Desk.new()
-  for chances in wanted.rows {
-    for size in Surf.all { desk.enter(chances.percent(size)) }
-  }
+  for cuts in tables {
+    wanted = cut_forecast(cuts)
+    for chances in wanted.rows {
+      for size in Surf.all { desk.enter(chances.percent(size)) }
+    }
 
-  expect desk.draft == wanted and desk.beach == :drongo and desk.size == :flat
+    expect desk.draft == wanted and desk.beach == :drongo and desk.size == :flat
+  }
 }
 
 test "when a row is typed again, its older numbers give way" {
@@ -18,7 +20,7 @@ test "when a row is typed again, its older numbers give way" {
   expect desk.draft.at(:drongo) == row(60, 30, 10, 0)
 }
 
-test "what was typed is forgotten in another row, or once the row is evened out" {
+test "what was typed holds nothing in another row, or once the row is evened out" {
   var desk = Desk.new()
   desk.enter(40)
   if each(false, true) { desk.reset_row() } else { desk.move_down(1) }
