@@ -82,6 +82,12 @@ test "each key edits the table" {
   expect screen_after(keys).words().list().join(" ").contains(expected)
 }
 
+test "Backspace after a beach's last digit goes back to that digit" {
+  screen = screen_after("5313\x7f1")
+  expect line_with(screen, "Dead Ute Bay").contains(" 25% 25% 25% 25% ")
+  expect line_with(screen, "Cape Drongo").contains(" 50% 30% 10% 10% ")
+}
+
 test "a typed chance is still held after a look at another beach" {
   look = each("{down}{up}", "n{down}{up}n")
   expect line_with(screen_after("08{look}3"), "Cape Drongo").contains(" 0% 70% 30% 0% ")
