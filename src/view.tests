@@ -88,6 +88,22 @@ test "Backspace after a beach's last digit goes back to that digit" {
   expect line_with(screen, "Cape Drongo").contains(" 50% 30% 10% 10% ")
 }
 
+test "from any cell, Backspace retraces the digits that were typed, and changes no chance" {
+  var player = Player.new(), visited = List<(Beach, Surf)>()
+  _ = player.press(down.repeat(each(0..6)) + right.repeat(each(0..4)))
+  for digit in "14410550".chars {
+    visited.push((player.game.desk.beach, player.game.desk.size))
+    _ = player.press("{digit}")
+  }
+
+  typed = player.game.desk.draft
+  for cell in visited.reversed() {
+    _ = player.press("\x7f")
+    expect (player.game.desk.beach, player.game.desk.size) == cell
+    expect player.game.desk.draft == typed
+  }
+}
+
 test "a typed chance is still held after a look at another beach" {
   look = each("{down}{up}", "n{down}{up}n")
   expect line_with(screen_after("08{look}3"), "Cape Drongo").contains(" 0% 70% 30% 0% ")
