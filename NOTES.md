@@ -21,6 +21,7 @@
 - Every coast has a beach for each swell direction, each tide and each wind.
 - Each morning's table starts at 25% everywhere, which persuades nobody.
 - When a chance is set, those that haven't been typed in that row make up the difference first, and then the one typed longest ago.
+- Backspace goes back a cell, from a beach's first to the last of the beach above. It changes no chance.
 - Shaz needs 40% small, Davo 40% good, Kez 30% wild, and Minh 60% small and good together at a beach that the others aren't going to. Each takes their best chance. A tie goes to the beach nearest their home, and then to the western one.
 - A visited beach is scored once, however many went, by the Brier score: from -125 to +75, with 0 for an even spread. Points are exact, with up to two decimals, because rounding them would reward shading a number.
 - A call is overconfident if the sizes that it backed most were given at least 25 points more than their true odds. Only a size above 25% counts as backed, and sizes that were backed equally count together. Otherwise it's timid if some size was given at least 25 fewer. Calls are judged only where someone went.

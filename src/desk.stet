@@ -35,6 +35,12 @@ pub fn Desk.enter(edit self, percent: Percent) {
   if @size is :wild { @start_next_row() } else { @move_right(1) }
 }
 
+// Goes back to the cell that `enter` would have come from.
+pub fn Desk.step_back(edit self) {
+  if @size is :flat { @move_down(-1) }
+  @move_right(-1)
+}
+
 pub fn Desk.nudge(edit self, points: Int) {
   @set((@draft.at(@beach).percent(@size) + points).clamp(0, 100))
 }

@@ -154,8 +154,9 @@ fn beach_keys(edit work: Desk) {
 
 fn desk_keys(edit work: Desk) {
   beach_keys(edit work)
-  if ui.is_pressed(:left) or ui.is_pressed(:backspace) { work.move_right(-1) }
+  if ui.is_pressed(:left) { work.move_right(-1) }
   if ui.is_pressed(:right) { work.move_right(1) }
+  if ui.is_pressed(:backspace) { work.step_back() }
   if ui.is_pressed(:char(' ')) { work.start_next_row() }
   for tens, digit in "0123456789".bytes {
     if ui.is_pressed(:char(Char(digit))) { work.enter(tens * 10) }
