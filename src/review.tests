@@ -50,6 +50,12 @@ test "a call is marked against the true odds" {
   expect seen(Chances.even(), row(0, 0, 100, 0)).mark() == :timid
 }
 
+test "a call that was surer than the true odds isn't timid" {
+  expect seen(row(0, 90, 10, 0), row(27, 73, 0, 0)).mark() == :overconfident
+  expect seen(row(20, 70, 10, 0), row(48, 52, 0, 0)).mark() == :overconfident
+  expect seen(row(0, 50, 40, 10), row(25, 50, 25, 0)).mark() == :overconfident
+}
+
 test "bad luck is never blamed on the forecaster" (cuts: Cuts, waves: Height) {
   expect Call { said: cut_row(cuts), odds: cut_row(cuts), waves, was_seen: true }.mark() == :sound
 }
