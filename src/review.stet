@@ -81,6 +81,43 @@ pub fn Call.mark(self) -> Mark {
   :sound
 }
 
+// Nobody is told to be bolder when they were already as sure as the true odds.
+pub proof fn boldness_is_never_timid(call: Call) {
+  require call.mark() is :timid
+  claim highest(call.said) <= highest(call.odds)
+  claim highest(call.said) < highest(call.odds)
+    or highest_pair(call.said) < highest_pair(call.odds)
+    or lowest(call.said) > lowest(call.odds)
+}
+
+// Nobody is told to be more careful when all they did was hedge the true odds toward an even
+// spread.
+pub proof fn hedging_is_never_overconfident(call: Call) {
+  require every size: Surf {
+    min(call.odds.percent(size), 25) <= call.said.percent(size) <= max(call.odds.percent(size), 25)
+  }
+
+  claim call.mark() is not :overconfident
+}
+
+spec fn highest(row: Chances) -> Int {
+  max(max(row.percent(:flat), row.percent(:small)), max(row.percent(:good), row.percent(:wild)))
+}
+
+spec fn lowest(row: Chances) -> Int {
+  min(min(row.percent(:flat), row.percent(:small)), min(row.percent(:good), row.percent(:wild)))
+}
+
+// The most that any two sizes have between them. A pair without flat has what the others leave.
+spec fn highest_pair(row: Chances) -> Int {
+  flat = row.percent(:flat)
+  others = [row.percent(:small), row.percent(:good), row.percent(:wild)]
+  max(
+    flat + max(others[0], max(others[1], others[2])),
+    100 - flat - min(others[0], min(others[1], others[2])),
+  )
+}
+
 pub proof fn luck_is_never_judged(call: Call, other_waves: Height) {
   require call.was_seen
   claim Call { ..call, waves: other_waves }.mark() == call.mark()
