@@ -24,7 +24,8 @@
 - Backspace goes back a cell, from a beach's first to the last of the beach above. It changes no chance.
 - Shaz needs 40% small, Davo 40% good, Kez 30% wild, and Minh 60% small and good together at a beach that the others aren't going to. Each takes their best chance. A tie goes to the beach nearest their home, and then to the western one.
 - A visited beach is scored once, however many went, by the Brier score: from -125 to +75, with 0 for an even spread. Points are exact, with up to two decimals, because rounding them would reward shading a number.
-- A call is overconfident if the sizes that it backed most were given at least 25 points more than their true odds. Only a size above 25% counts as backed, and sizes that were backed equally count together. Otherwise it's timid if some size was given at least 25 fewer. Calls are judged only where someone went.
+- A call is overconfident if the sizes that it backed most were given at least 25 points more than their true odds. Only a size above 25% counts as backed, and sizes that were backed equally count together. Otherwise it's sound, unless some size was given at least 25 fewer. Then it's timid if it was less sure than the true odds, and overconfident if not. Of two rows, the surer has the higher top chance, or in a tie the higher next one.
+- Calls are judged only where someone went.
 - A beach's verdict is its commonest mark, and needs seven visits. A tie goes to sound, and then to timid.
 - Rank goes by the share of what publishing the true odds would have scored, with steps at 10%, 25%, 40% and 55%.
 - A new season takes the next seed.

@@ -24,7 +24,7 @@ Your notebook is below the table. `SE ×1.5(4)` means that in four reports with 
 - **Secrets.** Until the last forecast is in, a season's readings, score and refusal to reveal itself are the same whatever its habits, its unseen waves, today's right buoy and its days to come. An evening doesn't depend on the waves where nobody went. Afterward the season reveals its real coastline. The proof covers the questions that a season answers today, so a new one has to be added to it. That the screens show nothing early is only tested.
 - **Score.** A beach is scored exactly when it has a report. There, any numbers but the ones you believe have a lower expected score. It can still pay to stretch a number to get someone to go. Adding up the points, and which heights count as which size, are only tested.
 - **True odds.** They count the 25 ways that the sandbanks can lie, twice for the shelf buoy and once for each other. That the days are drawn with those chances is only tested.
-- **Marks.** A call is judged only if someone went, and never by how the waves turned out. The true odds are always marked sound, and an even spread is never overconfident. A timid call gave some size at least 25 points too few, and a sound one didn't. Just when a call is overconfident, and that each call is set beside the right odds, are only tested.
+- **Marks.** A call is judged only if someone went, and never by how the waves turned out. The true odds are always marked sound, and an even spread is never overconfident. A timid call gave some size at least 25 points too few, and a sound one didn't. A timid call never gave any size more than the true odds gave their favourite, and hedging the true odds toward an even spread is never overconfident. Just when a call is overconfident, and that each call is set beside the right odds, are only tested.
 
 Apart from setting a chance, the proofs are about calls that return, and don't rule out a panic. Indexes, sums and publishing after the last day are checked at run time.
 

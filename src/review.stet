@@ -6,7 +6,7 @@ import ./score { Points }
 import ./season { Season, Truth }
 import ./surf { Height, Surf, size_of }
 
-// A call is sound unless it's at least this many points from the true odds.
+// A call is only faulted for being at least this many points from the true odds.
 pub const margin = 25
 const even_chance = 25
 const visits_to_judge = 7
@@ -77,8 +77,19 @@ pub fn Call.mark(self) -> Mark {
   }
 
   if Surf.all.any(size => @overrates(size)) { return :overconfident }
-  if Surf.all.any(size => @odds.percent(size) - @said.percent(size) >= margin) { return :timid }
-  :sound
+  if Surf.all.all(size => @odds.percent(size) - @said.percent(size) < margin) { return :sound }
+
+  // A size can get too few points because the call was hedged, or because it was ruled out.
+  if highest_first(@said) < highest_first(@odds) { :timid } else { :overconfident }
+}
+
+// A row's three highest chances, in order. They settle the fourth.
+fn highest_first(row: Chances) -> (Percent, Percent, Percent) {
+  claim result.0 == highest(row) and result.0 + result.1 == highest_pair(row)
+  claim result.0 + result.1 + result.2 == 100 - lowest(row)
+
+  percents = Surf.all.map(size => row.percent(size)).sorted()
+  (percents[3], percents[2], percents[1])
 }
 
 // Nobody is told to be bolder when they were already as sure as the true odds.

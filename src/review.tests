@@ -146,7 +146,14 @@ fn plain_mark(said: Chances, odds: Chances) -> Mark {
     if given > 25 and not is_tied_with_next and excess >= 25 { return :overconfident }
   }
 
-  if pairs.any(((given, due)) => due - given >= 25) { :timid } else { :sound }
+  if not pairs.any(((given, due)) => due - given >= 25) { return :sound }
+  for at, due in pairs.map(pair => pair.1).sorted_by(due => -due) {
+    if pairs[at].0 != due {
+      return if pairs[at].0 < due { :timid } else { :overconfident }
+    }
+  }
+
+  :overconfident
 }
 
 test "any call gets the mark that the plain rule gives" (said: Cuts, odds: Cuts) {
@@ -154,7 +161,7 @@ test "any call gets the mark that the plain rule gives" (said: Cuts, odds: Cuts)
 }
 
 test "a size counts as backed above 25%, and sizes that are backed equally count together" {
-  expect seen(row(40, 25, 25, 10), row(20, 20, 20, 40)).mark() == :timid
+  expect seen(row(40, 25, 25, 10), row(20, 20, 19, 41)).mark() == :timid
   expect seen(row(38, 26, 26, 10), row(20, 20, 20, 40)).mark() == :overconfident
   expect seen(row(50, 50, 0, 0), row(25, 55, 20, 0)).mark() == :sound
 }
