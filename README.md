@@ -24,14 +24,14 @@ Your notebook is below the table. `SE ×1.5(4)` means that in four reports with 
 - **Secrets.** Until the last forecast is in, a season's readings, score and refusal to reveal itself are the same whatever its habits, its unseen waves, today's right buoy and its days to come. An evening doesn't depend on the waves where nobody went. Afterward the season reveals its real coastline. The proof covers the questions that a season answers today, so a new one has to be added to it. That the screens show nothing early is only tested.
 - **Score.** A beach is scored exactly when it has a report. There, any numbers but the ones you believe have a lower expected score. It can still pay to stretch a number to get someone to go. Adding up the points, and which heights count as which size, are only tested.
 - **True odds.** They count the 25 ways that the sandbanks can lie, twice for the shelf buoy and once for each other. That the days are drawn with those chances is only tested.
-- **Marks.** A call is judged only if someone went, and never by how the waves turned out. The true odds are always marked sound, and an even spread is never overconfident. A timid call gave some size at least 25 points too few, and a sound one didn't. A timid call never gave any size more than the true odds gave their favourite, and hedging the true odds toward an even spread is never overconfident. Just when a call is overconfident, and that each call is set beside the right odds, are only tested.
+- **Marks.** A call is judged only if someone went, and never by how the waves turned out. The true odds are always marked sound, and an even spread is never overconfident. A timid call gave some size at least 25 points too few, and a sound one didn't. A timid call never gave any size more than the true odds gave their favourite, and hedging the true odds toward an even spread is never overconfident. An overconfident call had at least 25 points in the wrong places, and giving your one favourite size 25 too many is always overconfident. A beach's verdict is "never looked" exactly when none of its calls was visited. The rest of the line between the marks is only tested, and so is that each call has its own day's numbers, odds, waves and visit.
 
 Apart from setting a chance, the proofs are about calls that return, and don't rule out a panic. Indexes, sums and publishing after the last day are checked at run time.
 
 The compiler also checks the limits in package.stet, so a screen can't deal a season or publish to a copy of one to see what's coming.
 
 ## What's only tested
-Besides the jobs named above: the notebook, verdicts, ranks and all of the keys and screens.
+Besides the jobs named above: the notebook, the other verdicts, ranks and all of the keys and screens.
 - On each day of three seasons, the screens are compared with those of a twin season, which has shown the same so far and has everything hidden drawn again.
 - Over hundreds of seasons, surf has to turn up as often as its true odds say, and the sandbanks have to lie each way equally often.
 - The notebook's averages, and the reveal's words, bays and marks, are read back from the screen. Nothing checks that the colours are the right ones.

@@ -68,6 +68,20 @@ pub fn Call.mark(self) -> Mark {
     every size: Surf { @odds.percent(size) - @said.percent(size) < 25 }
   }
 
+  // Overconfidence takes 25 points in the wrong places, and 25 too many on a lone favourite is
+  // enough.
+  claim if result is :overconfident {
+    Surf.all.sum(size => max(@said.percent(size) - @odds.percent(size), 0)) >= 25
+  }
+
+  claim every size: Surf {
+    if @was_seen
+        and is_lone_favourite(@said, size)
+        and @said.percent(size) - @odds.percent(size) >= 25 {
+      result is :overconfident
+    }
+  }
+
   // Nobody is blamed for publishing the true odds, or called overconfident for an even spread.
   claim if @was_seen and @said == @odds { result is :sound }
   claim if @said == Chances.even() { result is not :overconfident }
@@ -111,6 +125,10 @@ pub proof fn hedging_is_never_overconfident(call: Call) {
   claim call.mark() is not :overconfident
 }
 
+spec fn is_lone_favourite(row: Chances, size: Surf) -> Bool {
+  every other: Surf { other == size or row.percent(other) < row.percent(size) }
+}
+
 spec fn highest(row: Chances) -> Int {
   max(max(row.percent(:flat), row.percent(:small)), max(row.percent(:good), row.percent(:wild)))
 }
@@ -144,6 +162,9 @@ fn Call.overrates(self, size: Surf) -> Bool {
 }
 
 pub fn verdict(calls: [Call]) -> Verdict {
+  claim (result is :never_looked) == not calls.any(call => call.was_seen)
+  claim result is not :mostly(:unseen | :missed)
+
   marks = calls.filter(call => call.was_seen).map(call => call.mark())
   commonest = marks.min_by(mark => (-marks.count(other => other == mark), Int(mark)))
     else return :never_looked
