@@ -139,11 +139,7 @@ fn show_page(game: App, heading: Str, hints: [(Str, Str)], draw: fn(edit Frame))
     title_bar(edit page, heading, game.season.points())
     draw(edit page)
     key_bar(edit page, hints)
-    frame.put_frame(
-      max(frame.columns - page_columns, 0) / 2,
-      max(frame.rows - page_rows, 0) / 2,
-      page,
-    )
+    frame.put_frame((frame.columns - page_columns) / 2, (frame.rows - page_rows) / 2, page)
   })
 }
 

@@ -131,6 +131,14 @@ test "a window that's too small says so, and takes no keys until it's enlarged" 
   expect line_with(player.press(""), "Cape Drongo").contains("25% 25% 25% 25%")
 }
 
+test "in a larger window, the page is in the middle" {
+  var player = Player.new()
+  page = player.press("1441").lines().map(line => "{line.trim_end()}")
+  player.session.resize((100, 30))
+  expect player.press("").lines()[3..27].map(line => "{line.trim_end()}")
+    == page.map(line => if line.is_empty() { "" } else { " ".repeat(10) + line })
+}
+
 test "the evening has a report from the beach that was visited, and no other" {
   var player = Player.new()
   screen = player.press("0550\r")

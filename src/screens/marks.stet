@@ -28,11 +28,12 @@ pub table mark_label(mark: Mark) -> Str {
 
 // These have to fit below a bay on the map.
 pub table verdict_label(verdict: Verdict) -> Str {
-  :never_looked or :mostly(:unseen | :missed) => "never looked"
-  :barely_looked                              => "barely seen"
-  :mostly(:sound)                             => "well read"
-  :mostly(:timid)                             => "too timid"
-  :mostly(:overconfident)                     => "too sure"
+  :never_looked              => "never looked"
+  :barely_looked             => "barely seen"
+  :mostly(:sound)            => "well read"
+  :mostly(:timid)            => "too timid"
+  :mostly(:overconfident)    => "too sure"
+  :mostly(:unseen | :missed) => panic("a verdict counts only the calls that were visited")
 }
 
 pub fn verdict_style(verdict: Verdict) -> Style {
