@@ -28,7 +28,7 @@ Your notebook is below the table. `SE ×1.5(4)` means that in four reports with 
 
 Apart from setting a chance, the proofs are about calls that return, and don't rule out a panic. Indexes, sums and publishing after the last day are checked at run time.
 
-The compiler also checks the limits in package.stet, so a screen can't deal a season or publish to a copy of one to see what's coming.
+The compiler also checks the limits in package.stet. So nothing in src/screens/ can deal a season or play on in a copy of the game to see what's coming, and no other module can use a new query of a season until it's listed there. src/view.stet has to be able to publish, and that it never does so to a copy is only tested.
 
 ## What's only tested
 Besides the jobs named above: the notebook, the other verdicts, ranks and all of the keys and screens.

@@ -7,5 +7,9 @@ limits src/main.stet
   // Whoever could deal a season again, or play a copy to its end, could show what's hidden.
   only src/main, src/app may use src/app.App.new
   only src/app may use src/season.Season.new, src/season.Season.publish
+  only src/view may use src/app.App.advance
   only src/review may use src/season.Season.revealed
   only src/season may use src/coast.draw_coast, src/weather.Morning.draw
+
+  // Before you list a new query of a season here, add it to `queries_keep_secrets`.
+  only src/season may use src/season.stet except src/season.Season.new, src/season.Season.publish, src/season.Season.morning, src/season.Season.is_over, src/season.Season.points, src/season.Season.revealed, src/season.Day.evening, src/season.Evening.report, src/season.Evening.points_at, src/season.Evening.points
