@@ -1,10 +1,11 @@
 // A Session runs the view with no terminal.
 import random
+import extra/tui { Color }
 import ./app { twin_of }
 import ./coast { Beach }
-import ./screens/reading { words_at }
+import ./screens/reading { colors_of, words_at }
 import ./season { Evening }
-import ./surf { Surf, metres }
+import ./surf { Surf, metres, size_of }
 import ./weather { Direction, Tide, Wind }
 
 const up = "\x1b[A"
@@ -314,6 +315,36 @@ test "the summary has the score and the seed, and leads back to the coastline" {
 test "the summary has the player's own score, and not the true odds'" {
   var player = Player.new()
   expect player.press("\r ".repeat(28) + "  ").contains("You scored 0.")
+}
+
+// Grey, blue, green and red, from flat to wild.
+const surf_colors: [Color; 4] = [:numbered(245), :numbered(39), :numbered(41), :numbered(203)]
+
+test "each size of surf has its own colour, on every page" {
+  var player = Player.new(), found = Set<Surf>()
+  for day in 0..day_count {
+    morning = player.frame_after("1441")
+    expect Surf.all.flat_map(size => colors_of(morning, 7, size.name)) == surf_colors
+    expect colors_of(morning, 9, "%") == surf_colors
+    expect ["░", "▒", "▓", "█"].flat_map(shade => colors_of(morning, 9, shade)) == surf_colors
+
+    evening = player.frame_after("\r")
+    size = size_of(player.game.season.evenings[day].report(:drongo) else panic("no report"))
+    color = surf_colors[Int(size)]
+    found.add(size)
+    expect colors_of(evening, 4, size.name.upper_ascii()) == [color]
+    expect colors_of(evening, 5, "▁") == [color]
+    _ = player.press(" ")
+    if day < 14 {
+      expect colors_of(player.frame_after("n"), 5 + day, size.name) == [color]
+      _ = player.press("n")
+    }
+  }
+
+  calls = player.frame_after(" ")
+  expect found.size == 4 and colors_of(calls, 18, "SMALL") == [surf_colors[1]]
+  expect Surf.all.flat_map(size => colors_of(calls, 19, size.name)) == surf_colors
+  expect colors_of(calls, each(20, 21), "%") == surf_colors
 }
 
 test "help opens over the forecast, and leaves it as it was" {

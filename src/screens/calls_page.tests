@@ -1,7 +1,8 @@
 import extra/term_ui as ui
+import extra/tui { Color }
 import ../helpers { row }
 import ../review { Manner, review_of_one_beach }
-import ./reading { drawn, words_at }
+import ./reading { colors_of, drawn, words_at }
 
 table look_of(mark: Mark) -> (Str, Str) {
   :sound         => ("●", "sound")
@@ -24,6 +25,22 @@ test "each beach has its verdict, and a mark for each day that the key explains"
   }
 
   for day in [1, 8, 15, 22] { expect words_at(page, 2, day_column(day - 1), 2) == "{day}" }
+}
+
+test "a mark, its key and its verdict share a colour" {
+  // Green, blue and red.
+  (manner, symbol, color): (Manner, Text, Color) = each(
+    (:honest, "●", :numbered(41)),
+    (:hedging, "▼", :numbered(39)),
+    (:reckless, "▲", :numbered(203)),
+  )
+
+  judged = review_of_one_beach(:esky, manner)
+  page = drawn((edit blank) => draw(edit blank, judged, :drongo, 0))
+  expect colors_of(page, 15, symbol) == [color]
+  expect colors_of(page, 9, symbol).has(color)
+    and colors_of(page, 9, symbol).all(other => other == color)
+  expect colors_of(page, 10, verdict_label(verdict(judged.calls_at(:esky)))) == [color]
 }
 
 test "the chosen call is picked out, and set beside its odds and its day" {

@@ -1,3 +1,4 @@
+import extra/tui { Color }
 import ../chances { Chances }
 import ../review { Manner, play, review_of_one_beach }
 import ./reading { cells, drawn, words_at }
@@ -83,6 +84,14 @@ test "shoals and canyons are drawn as the key says" {
   expect picture.any(line => line.has('▒')) == (seabed is :canyon)
   page = drawn((edit blank) => draw(edit blank, review_of_one_beach(:esky, :honest)))
   expect page.text().contains("A canyon ▒ boosts a swell, and a shoal ^ saps it.")
+}
+
+test "the bush is green, the sand is yellow and the sea is blue" {
+  page = drawn((edit blank) => draw_bay(edit blank, 0, open_beach))
+  (glyph, background): (Text, Color) =
+    each(("░", :numbered(22)), ("█", :numbered(179)), ("~", :numbered(25)))
+  runs = page.runs().flat_map(line => line.filter(run => run.text.contains(glyph)))
+  expect not runs.is_empty() and runs.all(run => run.style.background == background)
 }
 
 test "the verdict below a beach says how it was forecast" {

@@ -1,5 +1,5 @@
 // Reads a page as a player would, for the pages' tests.
-import extra/tui { Frame }
+import extra/tui { Color, Frame }
 
 pub fn drawn(draw: fn(edit Frame)) -> Frame {
   var page = Frame.new((80, 24))
@@ -16,4 +16,9 @@ pub fn cells(page: Frame, row: Size, left: Size = 0, width: Size = 80) -> List<C
 // The same as text, with single spaces between its words.
 pub fn words_at(page: Frame, row: Size, left: Size = 0, width: Size = 80) -> Text {
   cells(page, row, left, width).map(cell => "{cell}").join("").words().list().join(" ")
+}
+
+// Returns the colour of each piece of a row that has this text, from left to right.
+pub fn colors_of(page: Frame, row: Size, text: Str) -> List<Color> {
+  page.runs()[row].filter(run => run.text.contains(text)).map(run => run.style.color)
 }

@@ -1,4 +1,6 @@
-import ../review { Manner, review_of_one_beach }
+import ../chances { Chances }
+import ../helpers { row }
+import ../review { Manner, play, review_of_one_beach }
 import ./reading { drawn, words_at }
 
 test "the summary ranks the score against the true odds' score" {
@@ -39,4 +41,19 @@ test "a band shows what was said above what came true" {
   page = drawn((edit blank) => draw_band(edit blank, 0, band))
   expect words_at(page, 0) == "35-54% you said 40% {"▒".repeat(20)}"
   expect words_at(page, 1) == "20 times came true 10% {"█".repeat(5)}"
+}
+
+test "the bands run from the lowest chances to the highest, each with its own count" {
+  (_, judged) =
+    play(1, (_, beach) => if beach is :esky { row(5, 20, 75, 0) } else { Chances.even() })
+  page = drawn((edit blank) => draw(edit blank, judged, 0, 1))
+  expect List.filled_by(5, at => words_at(page, 10 + 2 * at, 0, 80)) == [
+    "0-14% you said 2% ▒",
+    "15-34% you said 20% {"▒".repeat(10)}",
+    "35-54% you never said this",
+    "55-74% you never said this",
+    "75-100% you said 75% {"▒".repeat(37)}",
+  ]
+  expect List.filled_by(5, at => words_at(page, 11 + 2 * at, 0, 14))
+    == ["56 times", "28 times", "", "", "28 times"]
 }
