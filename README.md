@@ -22,7 +22,7 @@ Your notebook is below the table. `SE ×1.5(4)` means that in four reports with 
 - **Surfers.** Where each one goes depends on the published table and nothing else. They take their best chance if it's high enough, and otherwise stay home. Ties, and Minh's keeping away from the others, go as NOTES.md says. Where each one lives is only tested.
 - **Reports.** What's published is the table that was on the desk. A beach has a report exactly when a surfer went there, and the report has that day's real waves. Publishing leaves earlier reports alone.
 - **Secrets.** Until the last forecast is in, a season's readings, score and refusal to reveal itself are the same whatever its habits, its unseen waves, today's right buoy and its days to come. An evening doesn't depend on the waves where nobody went. Afterward the season reveals its real coastline. The proof covers the questions that a season answers today, so a new one has to be added to it. That the screens show nothing early is only tested.
-- **Score.** A beach is scored exactly when it has a report. There, any numbers but the ones you believe have a lower expected score. It can still pay to stretch a number to get someone to go. Adding up the points, and which heights count as which size, are only tested.
+- **Score.** A beach is scored exactly when it has a report. Any numbers but the ones you believe can expect fewer points from that beach. It can still pay to shade a number, to get someone to go there or to send them somewhere else. Adding up the points, and which heights count as which size, are only tested.
 - **True odds.** They count the 25 ways that the sandbanks can lie, twice for the shelf buoy and once for each other. That the days are drawn with those chances is only tested.
 - **Marks.** A call is judged only if someone went, and never by how the waves turned out. The true odds are always marked sound, and an even spread is never overconfident. A timid call gave some size at least 25 points too few, and a sound one didn't. A timid call never gave any size more than the true odds gave their favourite, and hedging the true odds toward an even spread is never overconfident. An overconfident call had at least 25 points in the wrong places, and giving your one favourite size 25 too many is always overconfident. A beach's verdict is "never looked" exactly when none of its calls was visited. The rest of the line between the marks is only tested, and so is that each call has its own day's numbers, odds, waves and visit.
 
