@@ -8,6 +8,7 @@ limits src/main.stet
   only src/main, src/app may use src/app.App.new
   only src/app may use src/season.Season.new, src/season.Season.publish
   only src/view may use src/app.App.advance
+  only src/main may use src/view.stet
   only src/review may use src/season.Season.revealed
   only src/season may use src/coast.draw_coast, src/weather.Morning.draw
 
