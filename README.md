@@ -24,7 +24,7 @@ Your notebook is below the table. `SE ×1.5(4)` means that in four reports with 
 - **Secrets.** Until the last forecast is in, a season's readings, score and refusal to reveal itself are the same whatever its habits, its unseen waves, today's right buoy and its days to come. An evening doesn't depend on the waves where nobody went. Afterward the season reveals its real coastline. The proof covers the questions that a season answers today, so a new one has to be added to it. That the screens show nothing early is only tested.
 - **Score.** A beach is scored exactly when it has a report. Any numbers but the ones you believe can expect fewer points from that beach. It can still pay to shade a number, to get someone to go there or to send them somewhere else. Adding up the points, and which heights count as which size, are only tested.
 - **True odds.** They count the 25 ways that the sandbanks can lie, twice for the shelf buoy and once for each other. That the days are drawn with those chances is only tested.
-- **Marks.** A call is judged only if someone went, and never by how the waves turned out. The true odds are always marked sound, and an even spread is never overconfident. A timid call gave some size at least 25 points too few, and a sound one didn't. A timid call never gave any size more than the true odds gave their favourite, and hedging the true odds toward an even spread is never overconfident. An overconfident call had at least 25 points in the wrong places, and giving your one favourite size 25 too many is always overconfident. A beach's verdict is "never looked" exactly when none of its calls was visited. The rest of the line between the marks is only tested, and so is that each call has its own day's numbers, odds, waves and visit.
+- **Marks.** A call is judged only if someone went, and never by how the waves turned out. The true odds are always marked sound, and an even spread is never overconfident. A timid call had some size at least 25 points from its true odds, either way, and a sound one had none. A timid call never gave any size more than the true odds gave their favourite, and hedging the true odds toward an even spread is never overconfident. An overconfident call had at least 25 points in the wrong places, and giving your one favourite size 25 too many is always overconfident. A beach's verdict is "never looked" exactly when none of its calls was visited. The rest of the line between the marks is only tested, and so is that each call has its own day's numbers, odds, waves and visit.
 
 Apart from setting a chance, the proofs are about calls that return, and don't rule out a panic. Indexes, sums and publishing after the last day are checked at run time.
 

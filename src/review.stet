@@ -61,11 +61,11 @@ pub fn Call.mark(self) -> Mark {
   claim (result is :unseen | :missed) == not @was_seen
   claim (result is :missed) == (not @was_seen and 10 <= @waves < 20)
   claim if result is :timid {
-    any size: Surf { @odds.percent(size) - @said.percent(size) >= 25 }
+    any size: Surf { (@said.percent(size) - @odds.percent(size)).abs() >= 25 }
   }
 
   claim if result is :sound {
-    every size: Surf { @odds.percent(size) - @said.percent(size) < 25 }
+    every size: Surf { -25 < @said.percent(size) - @odds.percent(size) < 25 }
   }
 
   // Overconfidence takes 25 points in the wrong places, and 25 too many on a lone favourite is
@@ -91,9 +91,11 @@ pub fn Call.mark(self) -> Mark {
   }
 
   if Surf.all.any(size => @overrates(size)) { return :overconfident }
-  if Surf.all.all(size => @odds.percent(size) - @said.percent(size) < margin) { return :sound }
+  if Surf.all.all(size => (@said.percent(size) - @odds.percent(size)).abs() < margin) {
+    return :sound
+  }
 
-  // A size can get too few points because the call was hedged, or because it was ruled out.
+  // A size can be far out because the call was hedged, or because it was sure of the wrong thing.
   if highest_first(@said) < highest_first(@odds) { :timid } else { :overconfident }
 }
 

@@ -265,10 +265,11 @@ test "the full notebook follows the chosen beach, and n closes it" {
   expect player.press("n").contains("Morning of day 3 ")
 }
 
-// A player who has just finished a season in which only Cape Drongo was ever visited.
-fn at_review() -> Player {
+// A player who has just finished a season, after typing these keys on its first mornings and
+// leaving the rest even. By default, only Cape Drongo was ever visited.
+fn at_review(keys: Str = "0550", mornings: Size = 28) -> Player {
   var player = Player.new()
-  _ = player.press("0550\r ".repeat(28))
+  _ = player.press("{keys}\r ".repeat(mornings) + "\r ".repeat(28 - mornings))
   player
 }
 
@@ -302,6 +303,20 @@ test "any call can be set beside its true odds and its waves" {
   expect line_with(screen, "It was").ends_with("{height / 10}.{height % 10} m")
   expect line_with(screen, "True odds")
     .contains(Surf.all.map(size => "{odds.percent(size)}%").join(" "))
+}
+
+// Reads how many calls were sound, timid and overconfident from the summary.
+fn mark_counts(summary: Frame) -> List<Text> { [2, 3, 4].map(row => words_at(summary, row, 52, 3)) }
+
+test "giving wild surf ten times its chance isn't sound" {
+  var player = at_review("0064")
+  screen = player.press(" " + right.repeat(10))
+  expect screen.contains("Cape Drongo, day 11: timid ")
+  expect line_with(screen, "You said").starts_with("You said 0% 0% 60% 40% ")
+  expect line_with(screen, "True odds").starts_with("True odds 0% 13% 83% 4% ")
+  expect player.press(left.repeat(2)).contains("Cape Drongo, day 9: sound ")
+  expect player.press(right.repeat(6)).contains("Cape Drongo, day 15: sound ")
+  expect mark_counts(player.frame_after(" ")) == ["2", "4", "22"]
 }
 
 test "the summary has the score and the seed, and leads back to the coastline" {
