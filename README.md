@@ -24,14 +24,15 @@ Your notebook is below the table. `SE ×1.5(4)` means that in four reports with 
 - **Secrets.** Until the last forecast is in, a season's readings, score and refusal to reveal itself are the same whatever its habits, its unseen waves, today's right buoy and its days to come. An evening doesn't depend on the waves where nobody went. Afterward the season reveals its real coastline. The proof covers the questions that a season answers today, so a new one has to be added to it. That the screens show nothing early is only tested.
 - **Score.** A beach is scored exactly when it has a report. Any numbers but the ones you believe can expect fewer points from that beach. It can still pay to shade a number, to get someone to go there or to send them somewhere else. Adding up the points, and which heights count as which size, are only tested.
 - **True odds.** They count the 25 ways that the sandbanks can lie, twice for the shelf buoy and once for each other. That the days are drawn with those chances is only tested.
-- **Marks.** A call is judged only if someone went, and never by how the waves turned out. The true odds are always marked sound, and an even spread is never overconfident. A timid call had some size at least 25 points from its true odds, either way, and a sound one had none. A timid call never gave any size more than the true odds gave their favourite, and hedging the true odds toward an even spread is never overconfident. An overconfident call had at least 25 points in the wrong places, and giving your one favourite size 25 too many is always overconfident. A beach's verdict is "never looked" exactly when none of its calls was visited. The rest of the line between the marks is only tested, and so is that each call has its own day's numbers, odds, waves and visit.
+- **Marks.** A call is judged only if someone went, and never by how the waves turned out. The true odds are always marked sound, and an even spread is never overconfident. A timid call had some size at least 25 points from its true odds, either way, and a sound one had none. A timid call never gave any size more than the true odds gave their favourite, and hedging the true odds toward an even spread is never overconfident. An overconfident call had at least 25 points in the wrong places, and giving your one favourite size 25 too many is always overconfident. The rest of the line between the marks is only tested, and so is that each call has its own day's numbers, odds, waves and visit.
+- **Verdicts.** A beach is "never looked" exactly when none of its calls was visited, and "barely seen" when one to six were. From seven on, it's "well read" exactly when more than half of them were sound. Otherwise it gets the commoner fault, or "hit and miss" in a tie. So at a beach that's "well read", most visited calls were fewer than 25 points from the true odds on every size. That each verdict is shown in those words, at its own beach, is only tested.
 
 Apart from setting a chance, the proofs are about calls that return, and don't rule out a panic. Indexes, sums and publishing after the last day are checked at run time.
 
 The compiler also checks the limits in package.stet. So nothing in src/screens/ can deal a season or play on in a copy of the game to see what's coming, and no other module can use a new query of a season until it's listed there. src/view.stet has to be able to publish, and that it never does so to a copy is only tested.
 
 ## What's only tested
-Besides the jobs named above: the notebook, the other verdicts, ranks and all of the keys and screens.
+Besides the jobs named above: the notebook, ranks and all of the keys and screens.
 - On each day of three seasons, the screens are compared with those of a twin season, which has shown the same so far and has everything hidden drawn again.
 - Over hundreds of seasons, surf has to turn up as often as its true odds say, and the sandbanks have to lie each way equally often.
 - The notebook's averages, and the reveal's words, bays, marks and bands, are read back from the screen. So are the colours of the four sizes, of the three marks for visited calls and of the map's land and sea. Nothing checks the other colours.

@@ -15,7 +15,7 @@ const visits_to_judge = 7
 pub data Call { said: Chances, odds: Chances, waves: Height, was_seen: Bool }
 
 pub type Mark = sound | timid | overconfident | unseen | missed
-pub type Verdict = never_looked | barely_looked | mostly(Mark)
+pub type Verdict = never_looked | barely_looked | well_read | too_timid | too_sure | hit_and_miss
 
 // `best_points` is the score for publishing the true odds every day.
 pub type Review {
@@ -165,12 +165,43 @@ fn Call.overrates(self, size: Surf) -> Bool {
 
 pub fn verdict(calls: [Call]) -> Verdict {
   claim (result is :never_looked) == not calls.any(call => call.was_seen)
-  claim result is not :mostly(:unseen | :missed)
+  claim (result is :barely_looked) == (1 <= calls.count(call => call.was_seen) < 7)
 
-  marks = calls.filter(call => call.was_seen).map(call => call.mark())
-  commonest = marks.min_by(mark => (-marks.count(other => other == mark), Int(mark)))
-    else return :never_looked
-  if marks.size < visits_to_judge { :barely_looked } else { :mostly(commonest) }
+  // From seven visits on, it takes more than half to be well read, or else the commoner fault wins.
+  claim if calls.count(call => call.was_seen) >= 7 {
+    if 2 * marked(calls, :sound) > calls.count(call => call.was_seen) {
+      result is :well_read
+    } else if marked(calls, :timid) > marked(calls, :overconfident) {
+      result is :too_timid
+    } else if marked(calls, :timid) < marked(calls, :overconfident) {
+      result is :too_sure
+    } else {
+      result is :hit_and_miss
+    }
+  }
+
+  visits = calls.count(call => call.was_seen)
+  if visits == 0 { return :never_looked }
+  if visits < visits_to_judge { return :barely_looked }
+  if 2 * calls.count(call => call.mark() is :sound) > visits { return :well_read }
+
+  timid = calls.count(call => call.mark() is :timid)
+  overconfident = calls.count(call => call.mark() is :overconfident)
+  if timid == overconfident { return :hit_and_miss }
+  if timid > overconfident { :too_timid } else { :too_sure }
+}
+
+spec fn marked(calls: [Call], mark: Mark) -> Int { calls.count(call => call.mark() == mark) }
+
+// Nobody is praised for a beach unless most of their calls there were near the true odds.
+pub proof fn praise_is_earned(calls: [Call]) {
+  require verdict(calls) is :well_read
+  claim 2 * calls.count(call => call.was_seen and is_near(call))
+    > calls.count(call => call.was_seen)
+}
+
+spec fn is_near(call: Call) -> Bool {
+  every size: Surf { -25 < call.said.percent(size) - call.odds.percent(size) < 25 }
 }
 
 // The chances from `low` to `high` that were published for visited beaches. `said` is their sum,

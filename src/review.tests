@@ -78,20 +78,37 @@ test "good surf that nobody saw was missed" {
   expect call.mark() == :missed and Call { ..call, waves: each(0, 9, 20) }.mark() == :unseen
 }
 
-test "a beach's verdict is its commonest mark, once it has had seven visits" {
+test "a beach's verdict needs seven visits, and leaves out the days when nobody went" {
   timid = seen(Chances.even(), row(0, 0, 100, 0))
   sound = seen(Chances.even(), Chances.even())
   expect verdict([Call { ..timid, was_seen: false }]) == :never_looked
   expect verdict([timid; 6]) == :barely_looked
-  expect verdict(List.filled(3, sound) + List.filled(4, timid)) == :mostly(:timid)
-  expect verdict(List.filled(4, timid) + List.filled(4, sound)) == :mostly(:sound)
+  expect verdict(List.filled(3, sound) + List.filled(4, timid)) == :too_timid
+  expect verdict(List.filled(4, timid) + List.filled(4, sound)) == :too_timid
 
   too_sure = seen(row(0, 0, 100, 0), Chances.even())
   unseen = List.filled(20, Call { ..sound, was_seen: false })
-  expect verdict(List.filled(4, too_sure) + List.filled(4, timid)) == :mostly(:timid)
-  expect verdict(unseen + List.filled(4, too_sure) + List.filled(3, timid))
-    == :mostly(:overconfident)
+  expect verdict(List.filled(4, too_sure) + List.filled(4, timid)) == :hit_and_miss
+  expect verdict(unseen + List.filled(4, too_sure) + List.filled(3, timid)) == :too_sure
+  expect verdict(unseen + List.filled(4, sound) + List.filled(3, timid)) == :well_read
   expect verdict(unseen + List.filled(6, too_sure)) == :barely_looked
+}
+
+test "a beach is well read only if more than half of its calls were sound" {
+  (sound, timid, overconfident, expected): (Size, Size, Size, Verdict) = each(
+    (7, 0, 0, :well_read),
+    (3, 2, 2, :hit_and_miss),
+    (4, 3, 3, :hit_and_miss),
+    (15, 0, 13, :well_read),
+    (14, 0, 14, :too_sure),
+    (14, 8, 6, :too_timid),
+    (14, 7, 7, :hit_and_miss),
+  )
+
+  calls = List.filled(sound, seen(Chances.even(), Chances.even()))
+    + List.filled(timid, seen(Chances.even(), row(0, 0, 100, 0)))
+    + List.filled(overconfident, seen(row(0, 0, 100, 0), Chances.even()))
+  expect verdict(calls) == expected
 }
 
 test "playing the true odds earns the best score, with no call faulted" {

@@ -319,6 +319,27 @@ test "giving wild surf ten times its chance isn't sound" {
   expect mark_counts(player.frame_after(" ")) == ["2", "4", "22"]
 }
 
+test "the coastline and the calls page give the verdict that the marks call for" {
+  (keys, mornings, counts, expected): (Text, Size, List<Text>, Text) = each(
+    ("0730", 7, ["4", "1", "2"], "well read"),
+    ("0730", 8, ["4", "1", "3"], "too sure"),
+    ("0640", 8, ["4", "2", "2"], "hit and miss"),
+    ("0550", 7, ["3", "3", "1"], "too timid"),
+    ("0550", 6, ["2", "3", "1"], "barely seen"),
+  )
+
+  var player = at_review(keys, mornings)
+  expect words_at(player.frame_after(""), 19) == expected + " never looked".repeat(5)
+  expect words_at(player.frame_after(" "), 4) == expected
+  expect mark_counts(player.frame_after(" ")) == counts
+}
+
+test "hit and miss is amber, which no visited call's mark is" {
+  var player = at_review("0640", 8)
+  expect colors_of(player.frame_after(""), 19, "hit and miss") == [:numbered(178)]
+  expect colors_of(player.frame_after(" "), 4, "hit and miss") == [:numbered(178)]
+}
+
 test "the summary has the score and the seed, and leads back to the coastline" {
   var player = at_review()
   screen = player.press("  ")

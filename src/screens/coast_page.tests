@@ -1,6 +1,6 @@
 import extra/tui { Color }
 import ../chances { Chances }
-import ../review { Manner, play, review_of_one_beach }
+import ../review { Manner, Verdict, play, review_of_one_beach }
 import ./reading { cells, drawn, words_at }
 
 // What's written in one beach's column of the page.
@@ -109,4 +109,8 @@ test "the verdict below a beach says how it was forecast" {
     expect (below(page, at, 18), below(page, at, 19))
       == if beach is :esky { ("{visits} visits", expected) } else { ("0 visits", "never looked") }
   }
+}
+
+test "every verdict leaves a gap between its bay and the next" {
+  expect verdict_label(each(Verdict.all)).char_count() < bay_columns
 }

@@ -28,14 +28,21 @@ pub table mark_label(mark: Mark) -> Str {
 
 // These have to fit below a bay on the map.
 pub table verdict_label(verdict: Verdict) -> Str {
-  :never_looked              => "never looked"
-  :barely_looked             => "barely seen"
-  :mostly(:sound)            => "well read"
-  :mostly(:timid)            => "too timid"
-  :mostly(:overconfident)    => "too sure"
-  :mostly(:unseen | :missed) => panic("a verdict counts only the calls that were visited")
+  :never_looked  => "never looked"
+  :barely_looked => "barely seen"
+  :well_read     => "well read"
+  :too_timid     => "too timid"
+  :too_sure      => "too sure"
+  :hit_and_miss  => "hit and miss"
 }
 
 pub fn verdict_style(verdict: Verdict) -> Style {
-  Style { ..mark_style(if verdict is :mostly(mark) { mark } else { :missed }), bold: true }
+  mark: Mark = match verdict {
+    :well_read => :sound
+    :too_timid => :timid
+    :too_sure => :overconfident
+    :never_looked | :barely_looked | :hit_and_miss => :missed
+  }
+
+  Style { ..mark_style(mark), bold: true }
 }
