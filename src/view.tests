@@ -319,6 +319,12 @@ test "giving wild surf ten times its chance isn't sound" {
   expect mark_counts(player.frame_after(" ")) == ["2", "4", "22"]
 }
 
+test "the summary ends with advice for both faults" {
+  var player = at_review("0064")
+  expect words_at(player.frame_after("  "), 21)
+    == "If high chances came true more often than you said, be bolder. If less, hedge."
+}
+
 test "the coastline and the calls page give the verdict that the marks call for" {
   (keys, mornings, counts, expected): (Text, Size, List<Text>, Text) = each(
     ("0730", 7, ["4", "1", "2"], "well read"),

@@ -24,7 +24,7 @@ pub fn draw(edit page: Frame, judged: Review, points: Points, seed: u32) {
   page.put(
     2,
     21,
-    "If your high chances came true more often than you said, you can be bolder.",
+    "If high chances came true more often than you said, be bolder. If less, hedge.",
     faint,
   )
 }
