@@ -10,6 +10,12 @@ import ./paint { accent, bold, faint, plain, rule, surf_style }
 const summary_row = 16
 const similar_days = 5
 
+const legend = """
+  ×1.5 means that the waves were one and a half times the height of the swell.
+  In the morning's •SE ×1.5(4), the (4) is how many reports were averaged.
+  A dot marks today's tide and wind, and each swell direction that a buoy reads.
+  """
+
 pub fn draw_summary(edit page: Frame, beach: Beach, entries: [Entry], morning: Morning) {
   rule(edit page, summary_row, "{beach.title}: {entries.size.with_noun("report", "reports")}")
   if entries.is_empty() {
@@ -62,12 +68,7 @@ pub fn draw_list(edit page: Frame, beach: Beach, entries: [Entry]) {
     draw_entry(edit page, column + 4, row, entry)
   }
 
-  page.put(
-    2,
-    21,
-    "×1.5 means that the waves were one and a half times the height of the swell.",
-    faint,
-  )
+  for at, line in legend.lines() { page.put(2, 20 + at, line, faint) }
 }
 
 fn draw_average(

@@ -65,3 +65,17 @@ test "the full list has every report in order, with its day" {
       == "{at + 1} 2.0 m E mid W ×{gain / 10}.{gain % 10} {height / 10}.{height % 10} m wild"
   }
 }
+
+test "the dot and the bracket are explained in full, between 28 reports and the keys" {
+  entries = List.filled_by(28, at => report(at + 1, :south_east, :high, :west, 8))
+  page = drawn((edit blank) => draw_list(edit blank, :galah, entries))
+  expect words_at(page, 18)
+    == "14 2.0 m SE high W ×0.4 0.8 m small 28 2.0 m SE high W ×0.4 0.8 m small"
+  expect List.filled_by(5, line => words_at(page, 19 + line)) == [
+    "",
+    "×1.5 means that the waves were one and a half times the height of the swell.",
+    "In the morning's •SE ×1.5(4), the (4) is how many reports were averaged.",
+    "A dot marks today's tide and wind, and each swell direction that a buoy reads.",
+    "",
+  ]
+}
