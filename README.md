@@ -35,5 +35,5 @@ The compiler also checks the limits in package.stet. So nothing in src/screens/ 
 Besides the jobs named above: the notebook, ranks and all of the keys and screens.
 - On each day of three seasons, the screens are compared with those of a twin season, which has shown the same so far and has everything hidden drawn again.
 - Over hundreds of seasons, surf has to turn up as often as its true odds say, and the sandbanks have to lie each way equally often.
-- The notebook's averages, and the reveal's words, bays, marks and bands, are read back from the screen. So are the colours of the four sizes, of the three marks for visited calls and of the map's land and sea. Nothing checks the other colours.
+- The notebook's averages, and the reveal's words, bays, marks and bands, are read back from the screen. So are the colours of the four sizes, of the three marks for visited calls, of the verdicts that judge them and of the map's land and sea. Nothing checks the other colours.
 - A simulated player checks that learning from the notebook pays, and test/run.stet plays a whole season of the built program.
