@@ -14,6 +14,9 @@ None.
 8. No call that's 25 points or more from the true odds on any size is marked sound.
 9. A beach is never "well read" unless more than half of my visited calls there were sound.
 10. Publishing the true odds is always sound, hedging them toward an even spread is never overconfident, and a call that's as sure as they are is never timid.
+11. Once I've seen a career day's reports, its forecast stands. No way of stopping, restarting or running two copies lets me publish that day again.
+12. A season played over many sittings goes exactly as it would in one.
+13. Every finished career season is in the record exactly once, and never changes.
 
 ## Other rules
 - Surf is flat below 0.5 m, small below 1 m, good below 2 m, and otherwise wild.
@@ -32,6 +35,11 @@ None.
 - The summary's percentages are rounded down. It ends with the same advice after every season: "If high chances came true more often than you said, be bolder. If less, hedge."
 - The notebook page explains the dot, the ×1.5 and the bracket in the morning's `•SE ×1.5(4)`, and fits 80 by 24 with 28 reports.
 - Rank goes by the share of what publishing the true odds would have scored, with steps at 10%, 25%, 40% and 55%.
-- A new season takes the next seed.
-- A season ends with the program. Saving it is for another ticket.
-- `q` asks first from when the first forecast is published until the reveal. Ctrl-C never asks.
+- In practice, a new season takes the next seed. In a career, it takes a random one below a million that the career hasn't had.
+- A career season is saved when it begins, and each forecast before its evening is shown. A start opens on the evening of the season's last published day, even day 28, or on the help page if there's none.
+- If the career can't be read, its folder can't be made, another copy is playing it or its first season can't be saved, the game says which, names the folder and exits with 1. It changes nothing in a career that it refuses.
+- If a save fails during play, I stay where I was, with my table and a message, until a save works. If I stop there, the next start may find that the save went through after all, and then it stands.
+- `G` works on a morning, and not from the notebook or the help page. On `y`, today and all the days left are published as even tables in one save, and the reveal opens.
+- `c` works on a career's morning or reveal. The page opens on the newest season, and Up and Down stop at the ends of the list. A past season's reveal opens on its coastline, and `N` does nothing there.
+- A season joins the record when day 28 is published. Its share is its score as a percentage of the true odds' score, and a group's is its total over their total. Shares are shown rounded down, so -24.9% is -25%. The best season has the highest exact share, and is the earliest in a tie.
+- In practice, `q` asks first from when the first forecast is published until the reveal. In a career, it asks only while the morning's table isn't even everywhere, whichever page is open. Ctrl-C never asks.
