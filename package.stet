@@ -7,7 +7,7 @@ limits src/main.stet
   // Whoever could deal a season again, or play a copy to its end, could show what's hidden.
   only src/main, src/app may use src/app.App.new
   only src/app may use src/season.Season.new, src/season.Season.publish
-  only src/view may use src/app.App.advance
+  only src/view may use src/app.App.advance, src/app.App.give_up
   only src/main may use src/view.stet
   only src/review may use src/season.Season.revealed
   only src/season may use src/coast.draw_coast, src/weather.Morning.draw

@@ -1,5 +1,6 @@
 // Where the player is in the game. This module knows nothing of keys or drawing.
 import ./desk { Desk }
+import ./forecast { Forecast }
 import ./review { Review }
 import ./season { Season, day_count, is_same_sea }
 
@@ -7,6 +8,9 @@ pub type Stage = morning | evening | over(Review)
 
 // A page that's open over the stage.
 pub type Overlay = notebook | help
+
+// What a dialog is asking the player to confirm.
+pub type Question = quit | give_up
 
 pub table Chapter | title: Str {
   coastline       | "The coastline"
@@ -20,7 +24,7 @@ pub type App {
   pub readonly stage: Stage = :morning,
   pub desk: Desk,
   pub overlay: Overlay? = none,
-  pub is_confirming_quit: Bool = false,
+  pub question: Question? = none,
   // The page of the review that's open, and the day that's picked out there.
   pub readonly chapter: Chapter = :coastline,
   pub readonly reviewed_day: Size = 0,
@@ -66,4 +70,18 @@ pub fn App.advance(edit self) {
     :evening => @stage = if Review.of(@season) is some(judged) { :over(judged) } else { :morning }
     :over(_) => self = App.new(@seed +% 1)
   }
+}
+
+// Publishes even tables for today and every day that's left, and opens the review.
+pub fn App.give_up(edit self) {
+  require @stage is :morning
+  claim @stage is :over(_)
+  claim @season.evenings[..(old @season).evenings.size] == (old @season).evenings
+  claim every at in (old @season).evenings.size..day_count {
+    @season.evenings[at].forecast == Forecast.even()
+  }
+
+  while not @season.is_over() { @season.publish(Forecast.even()) }
+  @desk = Desk.new()
+  @stage = :over(Review.of(@season) else panic("every day has been published"))
 }

@@ -38,11 +38,15 @@ pub fn show(edit game: App) {
       if game.season.evenings.is_empty() or game.stage is :over(_) {
         ui.quit()
       } else {
-        game.is_confirming_quit = true
+        game.question = :quit
       }
     }
 
-    if game.is_confirming_quit { confirm_quit(edit game) }
+    match game.question {
+      some(:quit) => confirm_quit(edit game)
+      some(:give_up) => confirm_give_up(edit game)
+      none => {}
+    }
   })
 }
 
@@ -50,12 +54,28 @@ fn confirm_quit(edit game: App) {
   ui.dialog("quit", "Quit?", () => {
     ui.text("This season won't be saved.")
     if ui.is_pressed(:char('y'), help: "quit") { ui.quit() }
-    if ui.is_pressed(:char('n'), help: "keep playing") or ui.is_pressed(:escape) {
-      game.is_confirming_quit = false
+    offer_to_keep_playing(edit game)
+  })
+}
+
+fn confirm_give_up(edit game: App) {
+  ui.dialog("give up", "Give up this season?", () => {
+    ui.text("Today and every day that's left will be published as even tables.")
+    if ui.is_pressed(:char('y'), help: "give up") {
+      game.question = none
+      game.give_up()
     }
 
-    ui.key_help()
+    offer_to_keep_playing(edit game)
   })
+}
+
+fn offer_to_keep_playing(edit game: App) {
+  if ui.is_pressed(:char('n'), help: "keep playing") or ui.is_pressed(:escape) {
+    game.question = none
+  }
+
+  ui.key_help()
 }
 
 fn show_help(edit game: App) {
@@ -82,6 +102,7 @@ fn show_morning(edit game: App) {
 
   desk_keys(edit game.desk)
   if ui.is_pressed(:char('n')) { game.overlay = :notebook }
+  if ui.is_pressed(:char('G')) { game.question = :give_up }
   if ui.is_pressed(:enter) { game.advance() }
 }
 

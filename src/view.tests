@@ -409,9 +409,37 @@ test "q asks first only when a season would be lost" {
   expect finished.session.has_quit()
 }
 
+test "giving up publishes even tables from today on, whatever was typed" {
+  days = each(0, 8, 27)
+  var player = Player.new(), patient = at_review("0640", days)
+  expect player.press("0640\r ".repeat(days) + "0640{down}G").contains("Give up this season?")
+  expect player.press("y") == patient.press("")
+  expect player.game.season == patient.game.season
+  for _ in 0..3 {
+    expect player.frame_after(" ").runs() == patient.frame_after(" ").runs()
+  }
+}
+
+test "n or Esc takes back G, and no other key answers it" {
+  var player = Player.new()
+  before = player.frame_after("0640\r 144").runs()
+  expect player.press("G9\r q?G").contains("Give up this season?")
+  expect player.frame_after(each("n", "\x1b")).runs() == before
+}
+
+test "G works only on a morning" {
+  var player = Player.new()
+  before = player.press(each("\r", "?", "n", "Gy"))
+  expect player.press("Gy") == before
+}
+
+test "the help page lists G" {
+  expect screen_after("?").contains("G       give up this season")
+}
+
 test "after any keys, the chances on the screen add up to 100" (choices: List<u8>, is_late: Bool) {
-  keys =
-    "0 1 3 5 9 + - [ ] a x n N ? q".split(' ').list() + [up, down, left, right, " ", "\r", "\r "]
+  keys = "0 1 3 5 9 + - [ ] a x n N ? q G y".split(' ').list()
+    + [up, down, left, right, " ", "\r", "\r "]
   var player = Player.new()
   if is_late {
     for _ in 0..2 * 27 { player.game.advance() }
@@ -419,7 +447,7 @@ test "after any keys, the chances on the screen add up to 100" (choices: List<u8
 
   for choice in choices {
     screen = player.press(keys[choice % keys.size])
-    if not screen.contains("Morning of") or player.game.is_confirming_quit { continue }
+    if not screen.contains("Morning of") or player.game.question is not none { continue }
     for line in screen.lines()[9..15] {
       expect line.words().filter_map(word => (try word.strip_suffix("%")).to_int()).sum() == 100
     }
@@ -450,7 +478,8 @@ test "until the reveal, no screen depends on anything that's hidden" {
   )
 
   each_beach: List<Text> = List.filled(6, down)
-  morning_tour = each_beach + ["n"] + each_beach + ["\x1b", "0550", "0005", "?", " ", "q", "n"]
+  morning_tour =
+    each_beach + ["n"] + each_beach + ["\x1b", "0550", "0005", "?", " ", "q", "n", "G", "n"]
   var player = Player.new(seed), rng = random.new(0)
   for day in 0..day_count {
     expect_no_leak(player.game, edit rng, morning_tour)

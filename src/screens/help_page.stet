@@ -18,7 +18,7 @@ const briefing = """
   You start out knowing nothing, so take a punt. Typing 1441 gets a visit.
   """
 
-const keys: [(Str, Str); 10] = [
+const keys: [(Str, Str); 11] = [
   ("arrows", "move around the table"),
   ("0-9", "set 0% to 90%, and move on"),
   ("+ -", "five more or fewer"),
@@ -28,6 +28,7 @@ const keys: [(Str, Str); 10] = [
   ("x", "even out this beach"),
   ("n", "read this beach's reports"),
   ("Enter", "publish the forecast"),
+  ("G", "give up this season"),
   ("?", "bring this page back"),
 ]
 
@@ -35,7 +36,7 @@ pub fn draw(edit page: Frame) {
   for at, line in briefing.lines() { page.put(2, 2 + at, line, plain) }
   rule(edit page, 16, "Morning keys")
   for at, (key, action) in keys {
-    page.put(2 + 40 * (at / 5), 17 + at % 5, key.pad_end(8), accent)
+    page.put(2 + 40 * (at / 6), 17 + at % 6, key.pad_end(8), accent)
     page.append(action, plain)
   }
 }
