@@ -1,0 +1,39 @@
+import ./chances { Chances }
+import ./helpers { Cuts, cut_forecast, row }
+
+// A table with this row at Cape Drongo, and the rest even.
+pub fn at_drongo(chances: Chances) -> Forecast {
+  var forecast = Forecast.even()
+  forecast.at(:drongo) = chances
+  forecast
+}
+
+// A career of finished seasons, each with its seed and the row that Cape Drongo had every day.
+pub fn career_of(seasons: [(u32, Chances)]) -> Career {
+  var career = Career.new(seasons[0].0)
+  for at, (seed, chances) in seasons {
+    if at > 0 { career.begin_season(seed) }
+    career.publish(List.filled(day_count, at_drongo(chances)))
+  }
+
+  career
+}
+
+test "after every day, a replay is the season that was played" (
+  seed: u32,
+  tables: List<[Cuts; 6]>,
+) {
+  var career = Career.new(seed), season = Season.new(seed)
+  for cuts in tables.first_items(day_count) {
+    career.publish([cut_forecast(cuts)])
+    season.publish(cut_forecast(cuts))
+    expect career.current.replay() == season
+  }
+}
+
+test "a career remembers every seed that it has had" {
+  var career = career_of([(7, row(0, 0, 60, 40)), (9, Chances.even())])
+  career.begin_season(3)
+  expect List.filled_by(12, seed => u32(seed)).filter(seed => career.has_had(seed)) == [3, 7, 9]
+  expect career.earlier.map(played => played.seed) == [7, 9] and career.current.forecasts == []
+}
