@@ -1,4 +1,5 @@
 // What was published in each season of a career. Everything else follows from that and the seeds.
+import bytes { Bytes }
 import ./forecast { Forecast }
 import ./season { Season, day_count, is_same_sea }
 
@@ -10,6 +11,8 @@ pub type Career { pub readonly earlier: List<Played> = [], pub readonly current:
 
   // A forecast stands once it's published, and a finished season never changes.
   claim every method { carries_on(old self, self) }
+
+pub Career is Bytes { is_saved = true }
 
 pub spec fn carries_on(before: Career, after: Career) -> Bool {
   if after.earlier == before.earlier {

@@ -1,10 +1,13 @@
 // One beach's row of the forecast: a percentage for each size of surf.
+import bytes { Bytes }
 import ./surf { Surf }
 
 pub type Percent = Int where 0 <= it <= 100
 
 pub type Chances { percents: [Percent; 4] }
   claim @percents[0] + @percents[1] + @percents[2] + @percents[3] == 100
+
+pub Chances is Bytes
 
 pub fn Chances.even() -> Chances { Chances { percents: [25, 25, 25, 25] } }
 

@@ -1,0 +1,73 @@
+import system { FakeDisk, FakeEnv }
+import ./career { at_drongo, career_of }
+import ./helpers { Cuts, cut_forecast, row }
+
+with Fs, Disk, FileInfo, FileControl = FakeDisk.new(), Env = FakeEnv.new()
+
+// Puts this career on the disk, and opens it.
+pub fn saved(career: Career) -> SavedCareer {
+  io.make_folders("state")
+  save("state", career)
+  reopened()
+}
+
+// Opens the career as the next start would.
+pub fn reopened() -> SavedCareer { SavedCareer.open("state", 7) }
+
+test "a career is saved when it begins, and then keeps its seed" {
+  _lock = lock("state")
+  expect SavedCareer.open("state", 12).career.value == Career.new(12)
+  expect SavedCareer.open("state", 13).career.value == Career.new(12)
+}
+
+test "what's published is there at the next start" (seed: u32, cuts: [Cuts; 6]) {
+  var kept = saved(Career.new(seed))
+  kept.publish([cut_forecast(cuts)])
+  expect reopened().career.current.forecasts == [cut_forecast(cuts)]
+  kept.publish(List.filled(27, Forecast.even()))
+  kept.begin_season(seed +% 5)
+  expect reopened().career == kept.career and kept.career.earlier.size == 1
+}
+
+test "a save that fails changes nothing" {
+  var kept = saved(Career.new(7))
+  Fs.free_bytes = 0
+  expect kept.publish([Forecast.even()]) fails io.Error { reason: :full, .. }
+  expect kept.career.value == Career.new(7) and reopened().career == kept.career
+}
+
+test "only one copy has the folder at a time" {
+  first = lock("state")
+  expect lock("state") fails :in_use
+  _ = take first
+  _ = lock("state")
+}
+
+test "a file in the folder's place is refused" {
+  io.save("state", "notes")
+  expect lock("state") fails :no_folder(_)
+}
+
+test "a career that can't be read is refused, and isn't replaced" {
+  _ = saved(Career.new(12))
+  Fs.denied = ["state/career"]
+  expect reopened() fails :unreadable(_)
+  Fs.denied = []
+  expect reopened().career.value == Career.new(12)
+}
+
+test "a file that's cut short, or has any one byte changed, is refused and left alone" {
+  var career = Career.new(7)
+  career.publish([at_drongo(row(0, 60, 40, 0))])
+  whole = encode(career)
+  io.make_folders("state")
+  for at in 0..whole.size {
+    var changed = copy whole
+    changed[at] ^= 1
+    for damaged in [changed, copy whole[..at]] {
+      io.save("state/career", damaged)
+      expect reopened() fails :damaged
+      expect io.read("state/career") == damaged and io.list_names("state") == ["career"]
+    }
+  }
+}
