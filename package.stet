@@ -3,9 +3,13 @@ stet 55 sha384:26ddffcae810c9e652173bd82c143449b901fbec22662ef3d37be99e9c436ea6b
 // All that this program may access. If its code needs more, stet check says what to add.
 limits src/main.stet
   may run nothing
+  may edit $XDG_STATE_HOME/call-the-surf, $HOME/.local/state/call-the-surf
+  only src/career_folder may use files
+  only src/main may use src/career_folder.SavedCareer.open
+  only src/app may use src/career_folder.SavedCareer.publish, src/career_folder.SavedCareer.begin_season
 
   // Whoever could deal a season again, or play a copy to its end, could show what's hidden.
-  only src/main, src/app may use src/app.App.new
+  only src/main, src/app may use src/app.App.new, src/app.App.resume
   only src/app may use src/career.Played.replay
   only src/app, src/career may use src/season.Season.new, src/season.Season.publish
   only src/view may use src/app.App.advance, src/app.App.give_up

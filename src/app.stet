@@ -1,8 +1,13 @@
 // Where the player is in the game. This module knows nothing of keys or drawing.
+import ./career { Career, is_replay }
+import ./career_folder { SavedCareer }
 import ./desk { Desk }
 import ./forecast { Forecast }
 import ./review { Review }
 import ./season { Season, day_count, is_same_sea }
+
+// Six digits are easy to pass on to a friend.
+const random_seeds = 1_000_000
 
 pub type Stage = morning | evening | over(Review)
 
@@ -22,6 +27,10 @@ pub type App {
   pub readonly seed: u32,
   pub readonly season: Season,
   pub readonly stage: Stage = :morning,
+  // This is none in practice.
+  pub readonly saved: SavedCareer? = none,
+  // Why the last step wasn't taken, until one is.
+  pub save_failure: Text? = none,
   pub desk: Desk,
   pub overlay: Overlay? = none,
   pub question: Question? = none,
@@ -36,10 +45,32 @@ pub type App {
     :over(judged) => @season.revealed() == judged.truth
   }
 
+  // In a career, the season on the screen is the one that was saved, with no day more or less.
+  claim if @saved is some(kept) {
+    @seed == kept.career.current.seed and is_replay(@season, kept.career.current)
+  }
+
   // A season's own claims don't stop it from being swapped for another.
   claim every method { old @stage is :over(_) or is_same_sea(@season, old @season) }
 
+// Begins a practice season.
 pub fn App.new(seed: u32) -> App { App { seed, season: Season.new(seed), desk: Desk.new() } }
+
+// Carries on from the evening of the last published day, or else from the first morning.
+pub fn App.resume(take kept: SavedCareer) -> App {
+  season = kept.career.current.replay()
+  stage: Stage = if season.evenings.is_empty() { :morning } else { :evening }
+  App { seed: kept.career.current.seed, season, stage, saved: kept, desk: Desk.new() }
+}
+
+pub fn random_seed() -> u32 { u32(Random.below(random_seeds)) }
+
+fn fresh_seed(career: Career) -> u32 {
+  loop {
+    seed = random_seed()
+    if not career.has_had(seed) { return seed }
+  }
+}
 
 pub fn App.turn_chapter(edit self) {
   @chapter = Chapter.all[(Int(@chapter) + 1) % Chapter.all.size]
@@ -51,8 +82,10 @@ pub fn App.move_reviewed_day(edit self, days: Int) {
 
 // Publishes the morning's forecast, goes on from the evening's reports, or starts the next season.
 pub fn App.advance(edit self) {
+  claim if fails { old @saved is not none and identical(self, old self) }
+
   // What's published is what was on the desk, and nothing else adds or changes an evening.
-  claim match old @stage {
+  claim fails or match old @stage {
     :morning => @stage is :evening
       and @season.evenings.size == (old @season).evenings.size + 1
       and @season.evenings[..@season.evenings.size - 1] == (old @season).evenings
@@ -63,25 +96,36 @@ pub fn App.advance(edit self) {
 
   match @stage {
     :morning => {
+      if edit @saved is some(kept) { kept.publish([@desk.draft]) }
       @season.publish(@desk.draft)
       @desk = Desk.new()
       @stage = :evening
     }
     :evening => @stage = if Review.of(@season) is some(judged) { :over(judged) } else { :morning }
-    :over(_) => self = App.new(@seed +% 1)
+    :over(_) => if edit @saved is some(kept) {
+      kept.begin_season(fresh_seed(kept.career.value))
+      self = App.resume(kept)
+    } else {
+      self = App.new(@seed +% 1)
+    }
   }
 }
 
 // Publishes even tables for today and every day that's left, and opens the review.
 pub fn App.give_up(edit self) {
   require @stage is :morning
-  claim @stage is :over(_)
-  claim @season.evenings[..(old @season).evenings.size] == (old @season).evenings
-  claim every at in (old @season).evenings.size..day_count {
-    @season.evenings[at].forecast == Forecast.even()
+  claim if fails { old @saved is not none and identical(self, old self) }
+  claim if succeeds {
+    @stage is :over(_)
+      and @season.evenings[..(old @season).evenings.size] == (old @season).evenings
+      and every at in (old @season).evenings.size..day_count {
+        @season.evenings[at].forecast == Forecast.even()
+      }
   }
 
-  while not @season.is_over() { @season.publish(Forecast.even()) }
+  rest = List.filled(day_count - @season.evenings.size, Forecast.even())
+  if edit @saved is some(kept) { kept.publish(rest) }
+  for forecast in rest { @season.publish(forecast) }
   @desk = Desk.new()
   @stage = :over(Review.of(@season) else panic("every day has been published"))
 }

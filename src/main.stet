@@ -6,19 +6,17 @@ import io
 import screen_io { ScreenIo }
 import terminal
 import extra/term_ui as ui
-import ./app { App }
+import ./app { App, random_seed }
+import ./career_folder { Refusal, SavedCareer }
 import ./view
 
 // Call the Surf: forecast a season of waves at six beaches, and learn their hidden habits.
 data Options is cli.Cli {
-  seed: u32?,  // play this season, and not a random one
+  seed: u32?,  // practise on this season, and leave the career alone
 }
 
 // How long the program has to finish after a signal such as SIGTERM.
 const time_to_stop = 5s
-
-// Six digits are easy to pass on to a friend.
-const random_seeds = 1_000_000
 
 // Takes over the terminal, runs the view until it ends, and then puts the terminal back.
 fn run_on_screen(edit app: App) -> ui.Ending {
@@ -35,10 +33,8 @@ fn run_on_screen(edit app: App) -> ui.Ending {
   ending
 }
 
-fn main() -> u8 {
-  options = cli.read<Options>("surf") catch e { return cli.report(e) }
-  var app = App.new(options.seed else u32(Random.below(random_seeds)))
-  app.overlay = :help
+fn play(take app: App) -> u8 {
+  if app.stage is :morning { app.overlay = :help }
   ending = run_on_screen(edit app) catch e {
     return io.report(1, "surf: can't use the terminal: {e}")
   }
@@ -46,5 +42,22 @@ fn main() -> u8 {
   match ending {
     :quit => 0
     :interrupted => 130  // as a shell reports Ctrl-C
+  }
+}
+
+fn play_career(folder: Path) -> u8 {
+  _lock = career_folder.lock(folder)
+  play(App.resume(SavedCareer.open(folder, random_seed())))
+}
+
+fn main() -> u8 {
+  options = cli.read<Options>("surf") catch e { return cli.report(e) }
+  if options.seed is some(seed) { return play(App.new(seed)) }
+
+  folder = career_folder.find()
+    else return io.report(1, "surf: can't make the career's folder: set HOME or XDG_STATE_HOME")
+  play_career(folder) catch refusal {
+    io.print_error("surf: {folder.display()}: {refusal.explanation()}")
+    1
   }
 }

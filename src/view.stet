@@ -11,7 +11,7 @@ import ./screens/evening_page
 import ./screens/help_page
 import ./screens/morning_page
 import ./screens/notebook_page
-import ./screens/paint { key_bar, page_columns, page_rows, title_bar }
+import ./screens/paint { key_bar, page_columns, page_rows, save_failure_bar, title_bar }
 import ./screens/summary_page
 import ./season { day_count }
 
@@ -50,6 +50,16 @@ pub fn show(edit game: App) {
   })
 }
 
+fn advance(edit game: App) {
+  game.save_failure = none
+  game.advance() catch e { game.save_failure = "{e.reason}" }
+}
+
+fn give_up(edit game: App) {
+  game.save_failure = none
+  game.give_up() catch e { game.save_failure = "{e.reason}" }
+}
+
 fn confirm_quit(edit game: App) {
   ui.dialog("quit", "Quit?", () => {
     ui.text("This season won't be saved.")
@@ -63,7 +73,7 @@ fn confirm_give_up(edit game: App) {
     ui.text("Today and every day that's left will be published as even tables.")
     if ui.is_pressed(:char('y'), help: "give up") {
       game.question = none
-      game.give_up()
+      give_up(edit game)
     }
 
     offer_to_keep_playing(edit game)
@@ -98,12 +108,13 @@ fn show_morning(edit game: App) {
     beach = game.desk.beach
     morning_page.draw(edit page, morning, game.desk)
     notebook_page.draw_summary(edit page, beach, entries_for(game.season.evenings, beach), morning)
+    if game.save_failure is some(reason) { save_failure_bar(edit page, reason) }
   })
 
   desk_keys(edit game.desk)
   if ui.is_pressed(:char('n')) { game.overlay = :notebook }
   if ui.is_pressed(:char('G')) { game.question = :give_up }
-  if ui.is_pressed(:enter) { game.advance() }
+  if ui.is_pressed(:enter) { advance(edit game) }
 }
 
 fn show_notebook(edit game: App) {
@@ -130,17 +141,21 @@ fn show_evening(edit game: App) {
   )
 
   // If this were Enter, holding that key would publish blank forecasts for the rest of the season.
-  if ui.is_pressed(:char(' ')) { game.advance() }
+  if ui.is_pressed(:char(' ')) { advance(edit game) }
 }
 
 fn show_review(edit game: App, judged: Review) {
   var hints: List<(Str, Str)> = [("Space", "next page"), ("N", "new season"), ("q", "quit")]
   if game.chapter is :calls { hints.insert(0, ("arrows", "pick a call")) }
   heading = "{game.chapter.title} ({Int(game.chapter) + 1} of {Chapter.all.size})"
-  show_page(game, heading, hints, (edit page) => match game.chapter {
-    :coastline => coast_page.draw(edit page, judged)
-    :calls => calls_page.draw(edit page, judged, game.desk.beach, game.reviewed_day)
-    :summary => summary_page.draw(edit page, judged, game.season.points(), game.seed)
+  show_page(game, heading, hints, (edit page) => {
+    match game.chapter {
+      :coastline => coast_page.draw(edit page, judged)
+      :calls => calls_page.draw(edit page, judged, game.desk.beach, game.reviewed_day)
+      :summary => summary_page.draw(edit page, judged, game.season.points(), game.seed)
+    }
+
+    if game.save_failure is some(reason) { save_failure_bar(edit page, reason) }
   })
 
   if game.chapter is :calls {
@@ -150,7 +165,7 @@ fn show_review(edit game: App, judged: Review) {
   }
 
   if ui.is_pressed(:char(' ')) { game.turn_chapter() }
-  if ui.is_pressed(:char('N')) { game.advance() }
+  if ui.is_pressed(:char('N')) { advance(edit game) }
 }
 
 // Shows a page between the title and the keys, in the middle of the window.

@@ -12,6 +12,7 @@ pub const bold = Style { bold: true }
 pub const faint = Style { dim: true }
 pub const accent = Style { color: :numbered(38) }
 const banner = Style { color: :numbered(231), background: :numbered(24) }
+const alarm = Style { color: :numbered(231), background: :numbered(124), bold: true }
 
 table surf_color(size: Surf) -> Color {
   :flat  => :numbered(245)
@@ -34,6 +35,10 @@ pub fn title_bar(edit page: Frame, heading: Str, points: Points) {
   page.put(0, 0, " CALL THE SURF".pad_end(page_columns), Style { ..banner, bold: true })
   centered(edit page, page_columns / 2, 0, heading, banner)
   right_aligned(edit page, page_columns - 1, 0, "Score {signed(points)}", banner)
+}
+
+pub fn save_failure_bar(edit page: Frame, reason: Str) {
+  page.put(0, 1, " Couldn't save your career: {reason}. Try again.".pad_end(page_columns), alarm)
 }
 
 // Each hint is a key and what it does.
