@@ -80,6 +80,15 @@ pub fn App.move_reviewed_day(edit self, days: Int) {
   @reviewed_day = (@reviewed_day + days).floor_mod(day_count)
 }
 
+// A career loses only the morning's table, but practice loses the whole season.
+pub fn App.would_lose_work(self) -> Bool {
+  if @saved is none {
+    not @season.evenings.is_empty() and @stage is not :over(_)
+  } else {
+    @desk.draft != Forecast.even()
+  }
+}
+
 // Publishes the morning's forecast, goes on from the evening's reports, or starts the next season.
 pub fn App.advance(edit self) {
   claim if fails { old @saved is not none and identical(self, old self) }

@@ -35,11 +35,7 @@ pub fn show(edit game: App) {
 
     if ui.is_pressed(:char('?')) { game.overlay = :help }
     if ui.is_pressed(:char('q')) {
-      if game.season.evenings.is_empty() or game.stage is :over(_) {
-        ui.quit()
-      } else {
-        game.question = :quit
-      }
+      if game.would_lose_work() { game.question = :quit } else { ui.quit() }
     }
 
     match game.question {
@@ -62,7 +58,8 @@ fn give_up(edit game: App) {
 
 fn confirm_quit(edit game: App) {
   ui.dialog("quit", "Quit?", () => {
-    ui.text("This season won't be saved.")
+    lost = if game.saved is none { "This season" } else { "This morning's table" }
+    ui.text("{lost} won't be saved.")
     if ui.is_pressed(:char('y'), help: "quit") { ui.quit() }
     offer_to_keep_playing(edit game)
   })

@@ -602,3 +602,18 @@ test "a save that fails adds a message to the screen, and changes nothing else" 
   screen = player.press(step)
   expect not screen.contains("Couldn't save") and screen.lines()[0] != page.text().lines()[0]
 }
+
+test "in a career, q doesn't ask if the morning's table is even" {
+  var player = Player.in_career()
+  _ = player.press(each("", "?", "0640\r", "0640\r ", "\r +-{down}", "\r 144x", "1441Gy") + "q")
+  expect player.session.has_quit()
+}
+
+test "in a career, q asks while any beach's chances aren't even" {
+  var player = Player.in_career()
+  before = player.press(each("1441", "\r {up}]", "1441n", "1441?"))
+  expect player.press("q").contains("This morning's table won't be saved.")
+  expect player.press(each("n", "\x1b")) == before and not player.session.has_quit()
+  _ = player.press("qy")
+  expect player.session.has_quit()
+}
