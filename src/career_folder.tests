@@ -11,6 +11,8 @@ pub fn saved(career: Career) -> SavedCareer {
   reopened()
 }
 
+pub fn file_of(career: Career) -> List<u8> { encode(career) }
+
 // Opens the career as the next start would.
 pub fn reopened() -> SavedCareer { SavedCareer.open("state", 7) }
 

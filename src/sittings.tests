@@ -1,0 +1,191 @@
+// Runs copies of the real main on a simulated machine, whose disk outlasts them.
+import tasks
+import extra/tui
+import server/scenarios {
+  HostProcess, becomes_true, main_host, power_loss, read_file_bytes, set_disk_fault, start_command,
+  wait, write_file,
+}
+import ./career { Career }
+import ./career_folder { file_of }
+import ./main
+
+const folder = "/home/kim/.local/state/call-the-surf"
+const file = "{folder}/career"
+
+fn at_home(scene: fn()) {
+  scenarios.run(main.main, autostart: false, settings: ["HOME=/home/kim"], scene)
+}
+
+fn start(arguments: Str = "") -> HostProcess { start_command(arguments, has_terminal: true) }
+
+fn screen(game: HostProcess) -> Text {
+  var pane = tui.Pane.new(80, 24, 0)
+  _ = pane.push(game.terminal_output().bytes)
+  pane.frame(0).text()
+}
+
+// Types the keys, and waits for the screen to show the text.
+fn press(game: HostProcess, keys: Str, expected: Str) {
+  game.type_text(keys)
+  _ = becomes_true(2s, () => screen(game).contains(expected))
+  expect screen(game).contains(expected)
+}
+
+fn kill(game: HostProcess) {
+  game.signal(:kill)
+  _ = game.wait_for_exit(1s)
+}
+
+fn disk() -> Map<Text, List<u8>> { main_host().edit_disk(disk => disk.files) }
+
+fn expect_refusal(reason: Str) {
+  before = disk()
+  refused = start_command("")
+  expect refused.wait_for_exit(1s) == 1 and refused.stdout() == ""
+  expect refused.stderr().starts_with("surf: {folder}: {reason}")
+  expect disk() == before
+}
+
+test "a career that has published nothing opens on the help page, with the same morning"
+    with scenarios {
+  at_home(() => {
+    first = start()
+    press(first, "", "How to play")
+    press(first, " ", "Morning of day 1 ")
+    morning = screen(first)
+    first.type_text("q")
+    expect first.wait_for_exit(1s) == 0
+
+    second = start()
+    press(second, "", "How to play")
+    press(second, " ", morning)
+    press(second, "1441q", "This morning's table won't be saved.")
+  })
+}
+
+test "however it's stopped, the game opens on the last evening" with scenarios {
+  at_home(() => {
+    write_file(file, file_of(Career.new(7)))
+    first = start()
+    press(first, " " + "0640\r ".repeat(3), "Morning of day 4 ")
+    match each(0..5) {
+      0 => first.type_text("q")
+      1 => first.type_text("\x03")
+      2 => first.signal(:hup)
+      3 => first.signal(:kill)
+      else => power_loss()
+    }
+
+    wait(1s)
+    second = start()
+    press(second, "", "Evening of day 3 ")
+    expect screen(second).contains("SMALL 0.7 m") and screen(second).contains("Score +9")
+  })
+}
+
+test "XDG_STATE_HOME comes before HOME, unless it's empty" with scenarios {
+  (state, expected) = each(("/state", "/state/call-the-surf/career"), ("", file))
+  scenarios.run(
+    main.main,
+    autostart: false,
+    settings: ["HOME=/home/kim", "XDG_STATE_HOME={state}"],
+    () => {
+      press(start(), "", "How to play")
+      expect disk().keys() == [expected]
+    },
+  )
+}
+
+test "while one copy has the career, another can only practise" with scenarios {
+  at_home(() => {
+    first = start()
+    press(first, " 0640\r", "Evening of day 1 ")
+    expect_refusal("the career is in use")
+
+    before = disk()
+    practice = start("--seed 7")
+    press(practice, " 0640\r cGy  ", "--seed 7")
+    press(practice, "cNGy  ", "--seed 8")
+    expect disk() == before
+
+    kill(first)
+    press(start(), "", "Evening of day 1 ")
+  })
+}
+
+test "junk is refused and left alone, and practice still works" with scenarios {
+  at_home(() => {
+    first = start()
+    press(first, " 0640\r", "Evening of day 1 ")
+    kill(first)
+    junk = each("", "junk", "junk\n".repeat(100))
+    for path in disk().keys() { write_file(path, junk) }
+    expect_refusal("can't read the career")
+    press(start("--seed 7"), " 0640\r", "Score +43")
+    expect read_file_bytes(file) == junk.bytes
+  })
+}
+
+test "the game doesn't start if its folder can't be made" with scenarios {
+  at_home(() => {
+    write_file(each("/home/kim/.local", folder), "a file")
+    expect_refusal("can't make the career's folder")
+  })
+}
+
+test "the game doesn't start if its first season can't be saved" with scenarios {
+  at_home(() => {
+    main_host().edit_disk((edit disk) => disk.folders[folder] = true)
+    set_disk_fault(:full)
+    expect_refusal("can't save the career")
+  })
+}
+
+test "with no home, there's only practice" with scenarios {
+  scenarios.run(main.main, autostart: false, () => {
+    refused = start_command("")
+    expect refused.wait_for_exit(1s) == 1 and refused.stderr().contains("HOME")
+    press(start("--seed 7"), "", "How to play")
+  })
+}
+
+// Starts a copy, types the keys, and returns its title bar once it has an outcome.
+fn sitting(keys: Str) -> Text {
+  game = start()
+  game.type_text(keys)
+  _ = becomes_true(1m, () => {
+    game.exit_code() is not none
+      or ["Evening", "Couldn't save"].any(text => screen(game).contains(text))
+  })
+
+  title = screen(game).lines().first() else ""
+  kill(game)
+  title.words().list().join(" ")
+}
+
+// Esc closes the help page, but doesn't leave an evening. So these publish day 1 or nothing.
+const first_days: [Str; 2] = ["\x1b0640\r", "\x1b6040\r"]
+
+fn expect_first_day_stands(titles: [Text]) {
+  power_loss()
+  evening = sitting("\x1b\r")
+  expect evening.contains("Evening of day 1 ")
+  for title in titles {
+    if title.contains("Evening") { expect title == evening }
+  }
+}
+
+test "whatever fails, a day whose reports were seen can't be published again" with scenarios {
+  at_home(() => {
+    write_file(file, file_of(Career.new(7)))
+    expect_first_day_stands(simulate(() => first_days.map(keys => sitting(keys))))
+  })
+}
+
+test "copies that start together can't both publish a day" with scenarios {
+  at_home(() => {
+    titles = simulate(only: [], () => tasks.map(first_days, keys => sitting(keys)))
+    expect titles.any(title => title.contains("Evening"))
+    expect_first_day_stands(titles)
+  })
+}
