@@ -10,7 +10,7 @@ limits src/main.stet
 
   // Whoever could deal a season again, or play a copy to its end, could show what's hidden.
   only src/main, src/app may use src/app.App.new, src/app.App.resume
-  only src/app may use src/career.Played.replay
+  only src/app, src/record may use src/career.Played.replay
   only src/app, src/career may use src/season.Season.new, src/season.Season.publish
   only src/view may use src/app.App.advance, src/app.App.give_up
   only src/main may use src/view.stet

@@ -7,7 +7,7 @@ import ./review { Review }
 import ./season { Season, day_count, is_same_sea }
 
 // Six digits are easy to pass on to a friend.
-const random_seeds = 1_000_000
+pub const random_seeds = 1_000_000
 
 pub type Stage = morning | evening | over(Review)
 

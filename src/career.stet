@@ -42,6 +42,21 @@ pub fn Career.has_had(self, seed: u32) -> Bool {
   @current.seed == seed or @earlier.any(played => played.seed == seed)
 }
 
+// The seasons that have had their last day, the earliest first.
+pub fn Career.finished(self) -> List<Played> {
+  claim every played in result { played.forecasts.size == day_count }
+  claim result == if @current.forecasts.size == 28 { @earlier + [@current] } else { @earlier }
+
+  if @current.is_finished() { @earlier + [@current] } else { @earlier }
+}
+
+// Whatever a career does next, its record keeps every season in its place.
+pub proof fn the_record_only_grows(before: Career, after: Career) {
+  require carries_on(before, after)
+  claim before.finished().size <= after.finished().size
+  claim after.finished()[..before.finished().size] == before.finished()
+}
+
 fn Played.is_finished(self) -> Bool { @forecasts.size == day_count }
 
 // Deals the season again, and publishes the same forecasts.

@@ -1,0 +1,74 @@
+// How each finished season of a career went, and how the seasons compare.
+import ./career { Career, Played }
+import ./coast { Beach }
+import ./review { Review }
+import ./score { Points }
+
+const recent_seasons = 5
+
+// A score beside what the true odds would have scored, which slow/true_odds.stet shows is positive
+// for every seed that a career can draw.
+pub data Share { points: Points, best_points: Points } where best_points > 0
+
+// `number` counts from 1.
+pub data Outcome { number: Size, seed: u32, share: Share, sound_calls: Size, visited_calls: Size }
+
+pub fn Share.percent(self) -> Int {
+  // It's rounded down, even below zero.
+  claim result * @best_points.units <= 100 * @points.units < (result + 1) * @best_points.units
+
+  (100 * @points.units).floor_div(@best_points.units)
+}
+
+fn Share.beats(self, other: Share) -> Bool {
+  @points.units * other.best_points.units > other.points.units * @best_points.units
+}
+
+// One for each finished season, the earliest first.
+pub fn outcomes_of(career: Career) -> List<Outcome> {
+  var outcomes = List<Outcome>()
+  for at, played in career.finished() { outcomes.push(Outcome.of(at + 1, played)) }
+  outcomes
+}
+
+fn Outcome.of(number: Size, played: Played) -> Outcome {
+  season = played.replay()
+  judged = Review.of(season) else panic("the season is finished")
+  calls = Beach.all.flat_map(beach => judged.calls_at(beach).filter(call => call.was_seen))
+  Outcome {
+    number,
+    seed: played.seed,
+    share: Share { points: season.points(), best_points: judged.best_points },
+    sound_calls: calls.count(call => call.mark() is :sound),
+    visited_calls: calls.size,
+  }
+}
+
+// Returns the position of the highest exact share, the first in a tie.
+pub fn find_best(outcomes: [Outcome]) -> Size {
+  require not outcomes.is_empty()
+
+  var best: Size = 0
+  for at, outcome in outcomes {
+    if outcome.share.beats(outcomes[best].share) { best = at }
+  }
+
+  best
+}
+
+// Returns the earlier seasons, and then the latest five.
+pub fn split_recent(outcomes: [Outcome]) -> ([Outcome], [Outcome]) {
+  claim result.0 + result.1 == outcomes and result.1.size == min(outcomes.size, 5)
+
+  first_recent = max(outcomes.size - recent_seasons, 0)
+  (outcomes[..first_recent], outcomes[first_recent..])
+}
+
+pub fn total_share(outcomes: [Outcome]) -> Share {
+  require not outcomes.is_empty()
+
+  Share {
+    points: outcomes.sum(outcome => outcome.share.points),
+    best_points: outcomes.sum(outcome => outcome.share.best_points),
+  }
+}
