@@ -3,6 +3,7 @@ import ./career { Career, is_replay }
 import ./career_folder { SavedCareer }
 import ./desk { Desk }
 import ./forecast { Forecast }
+import ./logbook { Logbook }
 import ./review { Review }
 import ./season { Season, day_count, is_same_sea }
 
@@ -32,6 +33,8 @@ pub type App {
   // Why the last step wasn't taken, until one is.
   pub save_failure: Text? = none,
   pub desk: Desk,
+  // The career page, if it's open. The help page can open over it.
+  pub logbook: Logbook? = none,
   pub overlay: Overlay? = none,
   pub question: Question? = none,
   // The page of the review that's open, and the day that's picked out there.

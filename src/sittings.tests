@@ -59,7 +59,8 @@ test "a career that has published nothing opens on the help page, with the same 
     second = start()
     press(second, "", "How to play")
     press(second, " ", morning)
-    press(second, "1441q", "This morning's table won't be saved.")
+    press(second, "c", "No season is finished")
+    press(second, "\x1b1441q", "This morning's table won't be saved.")
   })
 }
 

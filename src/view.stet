@@ -3,9 +3,12 @@ import extra/term_ui as ui
 import extra/tui { Frame }
 import ./app { App, Chapter }
 import ./desk { Desk }
+import ./logbook { Logbook }
 import ./notebook { entries_for }
 import ./review { Review }
+import ./score { Points }
 import ./screens/calls_page
+import ./screens/career_page
 import ./screens/coast_page
 import ./screens/evening_page
 import ./screens/help_page
@@ -28,6 +31,7 @@ pub fn show(edit game: App) {
     match (game.overlay, game.stage) {
       (some(:help), _) => show_help(edit game)
       (some(:notebook), _) => show_notebook(edit game)
+      (none, _) if game.logbook is not none => show_career(edit game)
       (none, :morning) => show_morning(edit game)
       (none, :evening) => show_evening(edit game)
       (none, :over(judged)) => show_review(edit game, judged)
@@ -86,13 +90,18 @@ fn offer_to_keep_playing(edit game: App) {
 }
 
 fn show_help(edit game: App) {
-  show_page(game, "How to play", [("Space", "go on"), ("q", "quit")], help_page.draw)
+  show_page(
+    game.season.points(),
+    "How to play",
+    [("Space", "go on"), ("q", "quit")],
+    help_page.draw,
+  )
   if ui.is_pressed(:char(' ')) or ui.is_pressed(:escape) { game.overlay = none }
 }
 
 fn show_morning(edit game: App) {
   heading = "Morning of day {game.season.evenings.size + 1} of {day_count}"
-  hints = [
+  var hints: List<(Str, Str)> = [
     ("0-9", "tens"),
     ("+ -", "five"),
     ("Enter", "publish"),
@@ -100,7 +109,8 @@ fn show_morning(edit game: App) {
     ("?", "help"),
     ("q", "quit"),
   ]
-  show_page(game, heading, hints, (edit page) => {
+  offer_career(edit game, edit hints)
+  show_page(game.season.points(), heading, hints, (edit page) => {
     morning = game.season.morning()
     beach = game.desk.beach
     morning_page.draw(edit page, morning, game.desk)
@@ -116,7 +126,7 @@ fn show_morning(edit game: App) {
 
 fn show_notebook(edit game: App) {
   beach = game.desk.beach
-  show_page(game, "Notebook", [("↑ ↓", "beach"), ("Esc", "back")], (edit page) => {
+  show_page(game.season.points(), "Notebook", [("↑ ↓", "beach"), ("Esc", "back")], (edit page) => {
     notebook_page.draw_list(edit page, beach, entries_for(game.season.evenings, beach))
   })
 
@@ -129,7 +139,7 @@ fn show_evening(edit game: App) {
   time = ui.elapsed()
   day = game.season.evenings.size
   show_page(
-    game,
+    game.season.points(),
     "Evening of day {day} of {day_count}",
     [("Space", "go on"), ("q", "quit")],
     (edit page) => {
@@ -144,8 +154,9 @@ fn show_evening(edit game: App) {
 fn show_review(edit game: App, judged: Review) {
   var hints: List<(Str, Str)> = [("Space", "next page"), ("N", "new season"), ("q", "quit")]
   if game.chapter is :calls { hints.insert(0, ("arrows", "pick a call")) }
+  offer_career(edit game, edit hints)
   heading = "{game.chapter.title} ({Int(game.chapter) + 1} of {Chapter.all.size})"
-  show_page(game, heading, hints, (edit page) => {
+  show_page(game.season.points(), heading, hints, (edit page) => {
     match game.chapter {
       :coastline => coast_page.draw(edit page, judged)
       :calls => calls_page.draw(edit page, judged, game.desk.beach, game.reviewed_day)
@@ -165,11 +176,30 @@ fn show_review(edit game: App, judged: Review) {
   if ui.is_pressed(:char('N')) { advance(edit game) }
 }
 
+// In a career, takes c and lists it before the last hint, which is q.
+fn offer_career(edit game: App, edit hints: List<(Str, Str)>) {
+  kept = game.saved else return
+  hints.insert(hints.size - 1, ("c", "career"))
+  if ui.is_pressed(:char('c')) { game.logbook = Logbook.of(kept.career.value) }
+}
+
+fn show_career(edit game: App) {
+  points = game.season.points()
+  edit book = game.logbook else panic("the career page is open")
+  show_page(points, "Your career", [("↑ ↓", "season"), ("Esc", "back")], (edit page) => {
+    career_page.draw(edit page, book)
+  })
+
+  if ui.is_pressed(:up) { book.move_down(-1) }
+  if ui.is_pressed(:down) { book.move_down(1) }
+  if ui.is_pressed(:escape) { game.logbook = none }
+}
+
 // Shows a page between the title and the keys, in the middle of the window.
-fn show_page(game: App, heading: Str, hints: [(Str, Str)], draw: fn(edit Frame)) {
+fn show_page(points: Points, heading: Str, hints: [(Str, Str)], draw: fn(edit Frame)) {
   ui.canvas((edit frame) => {
     var page = Frame.new((page_columns, page_rows))
-    title_bar(edit page, heading, game.season.points())
+    title_bar(edit page, heading, points)
     draw(edit page)
     key_bar(edit page, hints)
     frame.put_frame((frame.columns - page_columns) / 2, (frame.rows - page_rows) / 2, page)

@@ -7,6 +7,7 @@ import ./career { Career, career_of }
 import ./career_folder { reopened, saved }
 import ./chances { Chances }
 import ./coast { Beach }
+import ./record { sample_career }
 import ./screens/reading { colors_of, words_at }
 import ./season { Evening }
 import ./surf { Surf, metres, size_of }
@@ -439,7 +440,8 @@ test "G works only on a morning" {
   expect player.press("Gy") == before
 }
 
-test "the help page lists G" {
+test "the help page lists c and G" {
+  expect screen_after("?").contains("c       your career, unless practising")
   expect screen_after("?").contains("G       give up this season")
 }
 
@@ -611,9 +613,43 @@ test "in a career, q doesn't ask if the morning's table is even" {
 
 test "in a career, q asks while any beach's chances aren't even" {
   var player = Player.in_career()
-  before = player.press(each("1441", "\r {up}]", "1441n", "1441?"))
+  before = player.press(each("1441", "\r {up}]", "1441n", "1441?", "1441c"))
   expect player.press("q").contains("This morning's table won't be saved.")
   expect player.press(each("n", "\x1b")) == before and not player.session.has_quit()
   _ = player.press("qy")
   expect player.session.has_quit()
+}
+
+test "c says so if no season is finished, and doesn't give away the seed" {
+  var player = Player.in_career(Career.new(654321))
+  screen = player.press("\r ".repeat(each(0, 27)) + "c{down}{up}\r")
+  expect screen.contains("No season is finished") and not screen.contains("654321")
+}
+
+test "a season that was given up has one row, before and after a restart" {
+  var player = Player.in_career()
+  page = player.frame_after("0640\r ".repeat(8) + "0640Gyc")
+  expect [7, 8].map(row => words_at(page, row)) == ["▸ 1 7 +64 1% Blow-in 4 of 8", ""]
+  player.restart()
+  expect player.press(" c") == page.text()
+  expect player.press("\x1bNc").lines()[1..] == page.text().lines()[1..]
+}
+
+test "Esc returns from the career page to just where it was opened" {
+  var player = Player.in_career(sample_career(2))
+  before = player.frame_after(each(" ", "  {down}{left}", "   ", " N144", " N\r {up}+")).runs()
+  expect player.press("c{down}9 NGyn?\x1b").contains("Your career")
+  expect player.frame_after("\x1b").runs() == before
+}
+
+test "c does nothing in practice, or on an evening, the notebook or the help page" {
+  (is_career, keys) = each((false, ""), (false, "Gy"), (true, "\r"), (true, "n"), (true, "?"))
+  var player = if is_career { Player.in_career() } else { Player.new() }
+  before = player.press(keys)
+  expect player.press("c") == before and not before.lines()[23].contains("career")
+}
+
+test "a career's longest key bars have room for c" {
+  var player = Player.in_career()
+  expect words_at(player.frame_after(each("", "Gy ")), 23).ends_with(" c career q quit")
 }

@@ -18,7 +18,7 @@ const briefing = """
   You start out knowing nothing, so take a punt. Typing 1441 gets a visit.
   """
 
-const keys: [(Str, Str); 11] = [
+const keys: [(Str, Str); 12] = [
   ("arrows", "move around the table"),
   ("0-9", "set 0% to 90%, and move on"),
   ("+ -", "five more or fewer"),
@@ -28,6 +28,7 @@ const keys: [(Str, Str); 11] = [
   ("x", "even out this beach"),
   ("n", "read this beach's reports"),
   ("Enter", "publish the forecast"),
+  ("c", "your career, unless practising"),
   ("G", "give up this season"),
   ("?", "bring this page back"),
 ]
