@@ -1,4 +1,5 @@
 // Where the player is in the game. This module knows nothing of keys or drawing.
+import ./bookmark { Bookmark }
 import ./career { Career, is_replay }
 import ./career_folder { SavedCareer }
 import ./desk { Desk }
@@ -18,12 +19,6 @@ pub type Overlay = notebook | help
 // What a dialog is asking the player to confirm.
 pub type Question = quit | give_up
 
-pub table Chapter | title: Str {
-  coastline       | "The coastline"
-  calls           | "Your calls"
-  summary         | "Your season"
-}
-
 pub type App {
   pub readonly seed: u32,
   pub readonly season: Season,
@@ -37,9 +32,7 @@ pub type App {
   pub logbook: Logbook? = none,
   pub overlay: Overlay? = none,
   pub question: Question? = none,
-  // The page of the review that's open, and the day that's picked out there.
-  pub readonly chapter: Chapter = :coastline,
-  pub readonly reviewed_day: Size = 0,
+  pub bookmark: Bookmark = Bookmark {},
 }
   // A review is only ever of this season, once it's over.
   claim match @stage {
@@ -73,14 +66,6 @@ fn fresh_seed(career: Career) -> u32 {
     seed = random_seed()
     if not career.has_had(seed) { return seed }
   }
-}
-
-pub fn App.turn_chapter(edit self) {
-  @chapter = Chapter.all[(Int(@chapter) + 1) % Chapter.all.size]
-}
-
-pub fn App.move_reviewed_day(edit self, days: Int) {
-  @reviewed_day = (@reviewed_day + days).floor_mod(day_count)
 }
 
 // A career loses only the morning's table, but practice loses the whole season.

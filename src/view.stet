@@ -1,7 +1,8 @@
 // Which screen is shown, and what each key does there.
 import extra/term_ui as ui
 import extra/tui { Frame }
-import ./app { App, Chapter }
+import ./app { App }
+import ./bookmark { Bookmark, Chapter }
 import ./desk { Desk }
 import ./logbook { Logbook }
 import ./notebook { entries_for }
@@ -152,28 +153,42 @@ fn show_evening(edit game: App) {
 }
 
 fn show_review(edit game: App, judged: Review) {
-  var hints: List<(Str, Str)> = [("Space", "next page"), ("N", "new season"), ("q", "quit")]
-  if game.chapter is :calls { hints.insert(0, ("arrows", "pick a call")) }
+  var hints: List<(Str, Str)> = [("N", "new season"), ("q", "quit")]
   offer_career(edit game, edit hints)
-  heading = "{game.chapter.title} ({Int(game.chapter) + 1} of {Chapter.all.size})"
-  show_page(game.season.points(), heading, hints, (edit page) => {
-    match game.chapter {
+  show_reveal(judged, game.season.points(), game.seed, edit game.bookmark, hints, game.save_failure)
+  if ui.is_pressed(:char('N')) { advance(edit game) }
+}
+
+// Shows a finished season's three pages, and takes the keys that move around them.
+fn show_reveal(
+  judged: Review,
+  points: Points,
+  seed: u32,
+  edit place: Bookmark,
+  other_hints: [(Str, Str)],
+  save_failure: Text? = none,
+) {
+  var hints: List<(Str, Str)> = [("Space", "next page")]
+  if place.chapter is :calls { hints.insert(0, ("arrows", "pick a call")) }
+  heading = "{place.chapter.title} ({Int(place.chapter) + 1} of {Chapter.all.size})"
+  show_page(points, heading, hints + other_hints, (edit page) => {
+    match place.chapter {
       :coastline => coast_page.draw(edit page, judged)
-      :calls => calls_page.draw(edit page, judged, game.desk.beach, game.reviewed_day)
-      :summary => summary_page.draw(edit page, judged, game.season.points(), game.seed)
+      :calls => calls_page.draw(edit page, judged, place.beach, place.day)
+      :summary => summary_page.draw(edit page, judged, points, seed)
     }
 
-    if game.save_failure is some(reason) { save_failure_bar(edit page, reason) }
+    if save_failure is some(reason) { save_failure_bar(edit page, reason) }
   })
 
-  if game.chapter is :calls {
-    beach_keys(edit game.desk)
-    if ui.is_pressed(:left) { game.move_reviewed_day(-1) }
-    if ui.is_pressed(:right) { game.move_reviewed_day(1) }
+  if place.chapter is :calls {
+    if ui.is_pressed(:up) { place.move_beach(-1) }
+    if ui.is_pressed(:down) { place.move_beach(1) }
+    if ui.is_pressed(:left) { place.move_day(-1) }
+    if ui.is_pressed(:right) { place.move_day(1) }
   }
 
-  if ui.is_pressed(:char(' ')) { game.turn_chapter() }
-  if ui.is_pressed(:char('N')) { advance(edit game) }
+  if ui.is_pressed(:char(' ')) { place.turn_chapter() }
 }
 
 // In a career, takes c and lists it before the last hint, which is q.
