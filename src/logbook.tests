@@ -1,7 +1,7 @@
 import ./record { outcomes_with }
 
 pub fn logbook_with(take outcomes: List<Outcome>) -> Logbook {
-  Logbook { outcomes: Frozen.of(outcomes) }
+  Logbook { career: Frozen.of(Career.new(0)), outcomes: Frozen.of(outcomes) }
 }
 
 test "the picked row stops at either end" {

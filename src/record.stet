@@ -13,6 +13,9 @@ pub data Share { points: Points, best_points: Points } where best_points > 0
 // `number` counts from 1.
 pub data Outcome { number: Size, seed: u32, share: Share, sound_calls: Size, visited_calls: Size }
 
+// All that a finished season's three pages show.
+pub data Reveal { seed: u32, points: Points, judged: Review }
+
 pub fn Share.percent(self) -> Int {
   // It's rounded down, even below zero.
   claim result * @best_points.units <= 100 * @points.units < (result + 1) * @best_points.units
@@ -32,16 +35,25 @@ pub fn outcomes_of(career: Career) -> List<Outcome> {
 }
 
 fn Outcome.of(number: Size, played: Played) -> Outcome {
-  season = played.replay()
-  judged = Review.of(season) else panic("the season is finished")
+  Reveal { seed, points, judged } = Reveal.of(played)
   calls = Beach.all.flat_map(beach => judged.calls_at(beach).filter(call => call.was_seen))
   Outcome {
     number,
-    seed: played.seed,
-    share: Share { points: season.points(), best_points: judged.best_points },
+    seed,
+    share: Share { points, best_points: judged.best_points },
     sound_calls: calls.count(call => call.mark() is :sound),
     visited_calls: calls.size,
   }
+}
+
+pub fn reveal_of(career: Career, outcome: Outcome) -> Reveal {
+  Reveal.of(career.finished()[outcome.number - 1])
+}
+
+fn Reveal.of(played: Played) -> Reveal {
+  season = played.replay()
+  judged = Review.of(season) else panic("the season is finished")
+  Reveal { seed: played.seed, points: season.points(), judged }
 }
 
 // Returns the position of the highest exact share, the first in a tie.

@@ -195,18 +195,23 @@ fn show_reveal(
 fn offer_career(edit game: App, edit hints: List<(Str, Str)>) {
   kept = game.saved else return
   hints.insert(hints.size - 1, ("c", "career"))
-  if ui.is_pressed(:char('c')) { game.logbook = Logbook.of(kept.career.value) }
+  if ui.is_pressed(:char('c')) { game.logbook = Logbook.of(kept.career) }
 }
 
 fn show_career(edit game: App) {
   points = game.season.points()
   edit book = game.logbook else panic("the career page is open")
-  show_page(points, "Your career", [("↑ ↓", "season"), ("Esc", "back")], (edit page) => {
-    career_page.draw(edit page, book)
-  })
+  if book.opened is some(past) {
+    show_reveal(past.judged, past.points, past.seed, edit book.bookmark, [("Esc", "back")])
+    if ui.is_pressed(:escape) { book.opened = none }
+    return
+  }
 
+  hints = [("↑ ↓", "season"), ("Enter", "open"), ("Esc", "back")]
+  show_page(points, "Your career", hints, (edit page) => career_page.draw(edit page, book))
   if ui.is_pressed(:up) { book.move_down(-1) }
   if ui.is_pressed(:down) { book.move_down(1) }
+  if ui.is_pressed(:enter) { book.open_row() }
   if ui.is_pressed(:escape) { game.logbook = none }
 }
 

@@ -639,6 +639,8 @@ test "Esc returns from the career page to just where it was opened" {
   var player = Player.in_career(sample_career(2))
   before = player.frame_after(each(" ", "  {down}{left}", "   ", " N144", " N\r {up}+")).runs()
   expect player.press("c{down}9 NGyn?\x1b").contains("Your career")
+  expect player.press("\r {up}{up}{right}9cNGy\r").contains("Pavlova Cove, day 2:")
+  expect player.press("\x1b").contains("▸      1 ")
   expect player.frame_after("\x1b").runs() == before
 }
 
@@ -652,4 +654,63 @@ test "c does nothing in practice, or on an evening, the notebook or the help pag
 test "a career's longest key bars have room for c" {
   var player = Player.in_career()
   expect words_at(player.frame_after(each("", "Gy ")), 23).ends_with(" c career q quit")
+}
+
+test "a past season opens with its own score, and leaves the morning as it was" {
+  var player = Player.in_career(sample_career(6))
+  morning = player.frame_after(" N1441")
+  expect words_at(morning, 9).contains(" 10% 40% 40% 10% ")
+  coastline = player.press("c" + down.repeat(5) + "\r")
+  expect line_with(coastline, "The coastline").ends_with("Score -916")
+
+  summary = player.press("  ")
+  expect summary.contains("You scored -916.") and summary.contains("would have scored +3670.68.")
+  expect player.press("N") == summary
+  expect player.frame_after("\x1b\x1b").runs() == morning.runs()
+}
+
+test "each past season's pages are as they were first seen, but for the keys" {
+  tour = ["", " ", "{down}{left}", " "]
+  var player = Player.in_career(), first_seen = List<List<Frame>>()
+  for keys in ["0640 6040", "", "   064{left}[ 5005"] {
+    _ = player.press("{keys}\r ".repeat(9) + "Gy")
+    first_seen.push(tour.map(step => player.frame_after(step)))
+    _ = player.press("N")
+  }
+
+  player.restart()
+  _ = player.press("0550\r c")
+  for pages in first_seen.reversed() {
+    _ = player.press("\r")
+    for at, step in tour {
+      expect player.frame_after(step).runs()[..23] == pages[at].runs()[..23]
+    }
+
+    _ = player.press("\x1b{down}")
+  }
+}
+
+test "after any keys, failed saves and restarts, the disk has all that was seen" (
+  choices: List<u8>,
+) {
+  keys = ["0640", "\r", " ", "\r ", "Gy", "N", "c", "\x1b", down, "?"]
+  var player = Player.in_career(), seen = Map<u32, List<Evening>>()
+  seen[7] = []
+  for choice in choices.first_items(40) {
+    match choice % 13 {
+      10 => player.restart()
+      11 => Fs.free_bytes = 0
+      12 => Fs.free_bytes = 1_000_000
+      else => _ = player.press(keys[choice % 13])
+    }
+
+    evenings = player.game.season.evenings
+    earlier = seen.get(player.game.seed) else []
+    expect evenings.first_items(earlier.size) == earlier
+    seen[player.game.seed] = evenings
+  }
+
+  career = reopened().career
+  expect (career.earlier + [career.current]).map(played => (played.seed, played.replay().evenings))
+    == seen.map((seed, evenings) => (seed, evenings))
 }

@@ -5,7 +5,7 @@ import ./reading { drawn, words_at }
 fn page_of(book: Logbook) -> Frame { drawn((edit blank) => draw(edit blank, book)) }
 
 test "the newest season comes first, below the best one and the two groups" {
-  page = page_of(Logbook.of(sample_career(6)))
+  page = page_of(Logbook.of(Frozen.of(sample_career(6))))
   expect words_at(page, 2) == "Your best is season 3, with a share of 6%."
   expect words_at(page, 3) == "Latest 5 seasons: 0% Earlier 1 season: -25%"
   expect List.filled_by(8, at => words_at(page, 6 + at)) == [
@@ -21,9 +21,9 @@ test "the newest season comes first, below the best one and the two groups" {
 }
 
 test "there's no earlier figure until there are six seasons" {
-  expect words_at(page_of(Logbook.of(sample_career(3))), 3) == "Latest 3 seasons: -5%"
-  expect words_at(page_of(Logbook.of(sample_career(1))), 3) == "Latest 1 season: -25%"
-  expect not page_of(Logbook.of(sample_career(5))).text().contains("Earlier")
+  expect words_at(page_of(Logbook.of(Frozen.of(sample_career(3)))), 3) == "Latest 3 seasons: -5%"
+  expect words_at(page_of(Logbook.of(Frozen.of(sample_career(1)))), 3) == "Latest 1 season: -25%"
+  expect not page_of(Logbook.of(Frozen.of(sample_career(5)))).text().contains("Earlier")
 }
 
 test "the widest values don't run together" {
