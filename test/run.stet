@@ -1,44 +1,12 @@
-// Plays a whole season of the built program, PROGRAM, on a terminal of its own.
-import exec
-import net
-import settings
-import tasks
-import extra/tui
-
-// Plays the program's output on `screen`, which is a terminal emulator, until that shows `text`.
-fn wait_for(terminal: net.Conn, edit screen: tui.Pane, text: Str) {
-  while not screen.frame(0).text().contains(text) {
-    output = tasks.limit_waits(10s, () => terminal.next()) catch _ { none }
-    _ = screen.push(output else panic("it didn't show {text}, but {screen.frame(0).text()}"))
-  }
-}
+// Plays a whole season of the built program.
+import ./game { Game }
 
 fn main() {
-  program = settings.program("PROGRAM") else panic("PROGRAM isn't set")
-  options = exec.Start {
-    input: :terminal,
-    output: :terminal,
-    rows: 24,
-    columns: 80,
-    settings: [exec.EnvVar { name: "XDG_STATE_HOME", value: "state" }],
-    input_permit: exec.any_input(),
-  }
-
-  :started(child) = exec.start(program, options) else panic("it didn't start")
-  terminal = Exec.stream(child, :input) else panic("it has no terminal")
-  var screen = tui.Pane.new(80, 24, 0)
-  wait_for(terminal, edit screen, "How to play")
-  terminal.add(" ".bytes)
-  wait_for(terminal, edit screen, "Shelf buoy")
-  terminal.add("0550".bytes)
-  wait_for(terminal, edit screen, "Shaz, Davo")
-  terminal.add(("\r " + "14411441\r ".repeat(27)).bytes)
-  wait_for(terminal, edit screen, "never looked")
-  terminal.add("  ".bytes)
-  wait_for(terminal, edit screen, "The locals call you")
-  terminal.add("q".bytes)
-
-  // Read to the end, since it can't end while the terminal's buffer is full.
-  while tasks.limit_waits(10s, () => terminal.next()) is not none {}
-  if not exec.wait_for_end(child) is :exited(0) { panic("it didn't end cleanly") }
+  var game = Game.start()
+  game.press("", "How to play")
+  game.press(" ", "Shelf buoy")
+  game.press("0550", "Shaz, Davo")
+  game.press("\r " + "14411441\r ".repeat(27), "never looked")
+  game.press("  ", "The locals call you")
+  if not game.exits_with("q", 0) { panic("it didn't end cleanly") }
 }
