@@ -19,6 +19,10 @@ pub fn career_of(seasons: [(u32, Chances)]) -> Career {
   career
 }
 
+pub fn with_current_seed(career: Career, seed: u32) -> Career {
+  Career { ..career, current: Played { ..career.current, seed } }
+}
+
 test "after every day, a replay is the season that was played" (
   seed: u32,
   tables: List<[Cuts; 6]>,

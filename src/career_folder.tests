@@ -1,5 +1,6 @@
+import codec
 import system { FakeDisk, FakeEnv }
-import ./career { at_drongo, career_of }
+import ./career { at_drongo, with_current_seed }
 import ./helpers { Cuts, cut_forecast, row }
 
 with Fs, Disk, FileInfo, FileControl = FakeDisk.new(), Env = FakeEnv.new()
@@ -12,6 +13,10 @@ pub fn saved(career: Career) -> SavedCareer {
 }
 
 pub fn file_of(career: Career) -> List<u8> { encode(career) }
+
+pub fn reseeded(kept: SavedCareer, seed: u32) -> SavedCareer {
+  SavedCareer { ..kept, career: Frozen.of(with_current_seed(kept.career.value, seed)) }
+}
 
 // Opens the career as the next start would.
 pub fn reopened() -> SavedCareer { SavedCareer.open("state", 7) }
@@ -72,4 +77,12 @@ test "a file that's cut short, or has any one byte changed, is refused and left 
       expect io.read("state/career") == damaged and io.list_names("state") == ["career"]
     }
   }
+}
+
+test "a file from the first version that saved careers still opens" {
+  var career = Career.new(7)
+  career.publish([at_drongo(row(0, 60, 40, 0))])
+  file = "5d799fae82bf62eaa082050ee9eca101af99a6010f2f44003c2800"
+    + "441919191944191919194419191919441919191944191919190760"
+  expect decode(codec.from_hex(file) else panic("that's hex")) == career
 }

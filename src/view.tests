@@ -714,3 +714,12 @@ test "after any keys, failed saves and restarts, the disk has all that was seen"
   expect (career.earlier + [career.current]).map(played => (played.seed, played.replay().evenings))
     == seen.map((seed, evenings) => (seed, evenings))
 }
+
+test "neither the career's pages nor a failed save give away the season that's being played" {
+  days = each(0, 5, 27)
+  var player = Player.in_career(sample_career(2)), rng = random.new(0)
+  _ = player.press(" N" + "0550\r ".repeat(days))
+  Fs.free_bytes = 0
+  career_tour: List<Text> = ["c", "\r", " ", " ", "\x1b", down, "\r", " ", " ", "\x1b", "\x1b"]
+  expect_no_leak(player.game, edit rng, career_tour + ["0550", "\r", "G", "y", "c", "q"])
+}
