@@ -1,6 +1,7 @@
 // Where the player is in the game. This module knows nothing of keys or drawing.
+import io
 import ./bookmark { Bookmark }
-import ./career { Career, is_replay }
+import ./career { Career, carries_on, is_replay }
 import ./career_folder { SavedCareer }
 import ./desk { Desk }
 import ./forecast { Forecast }
@@ -46,6 +47,14 @@ pub type App {
     @seed == kept.career.current.seed and is_replay(@season, kept.career.current)
   }
 
+  // No step leaves the career, or takes back anything in it.
+  claim every method {
+    match (old @saved, @saved) {
+      (some(before), some(after)) => carries_on(before.career.value, after.career.value)
+      (before, after) => before is none and after is none
+    }
+  }
+
   // A season's own claims don't stop it from being swapped for another.
   claim every method { old @stage is :over(_) or is_same_sea(@season, old @season) }
 
@@ -54,6 +63,13 @@ pub fn App.new(seed: u32) -> App { App { seed, season: Season.new(seed), desk: D
 
 // Carries on from the evening of the last published day, or else from the first morning.
 pub fn App.resume(take kept: SavedCareer) -> App {
+  claim result.saved is some(resumed) and resumed.career == (old kept).career
+  claim if result.season.evenings.is_empty() {
+    result.stage is :morning
+  } else {
+    result.stage is :evening
+  }
+
   season = kept.career.current.replay()
   stage: Stage = if season.evenings.is_empty() { :morning } else { :evening }
   App { seed: kept.career.current.seed, season, stage, saved: kept, desk: Desk.new() }
@@ -62,6 +78,8 @@ pub fn App.resume(take kept: SavedCareer) -> App {
 pub fn random_seed() -> u32 { u32(Random.below(random_seeds)) }
 
 fn fresh_seed(career: Career) -> u32 {
+  claim not career.has_had(result)
+
   loop {
     seed = random_seed()
     if not career.has_had(seed) { return seed }
@@ -80,6 +98,12 @@ pub fn App.would_lose_work(self) -> Bool {
 // Publishes the morning's forecast, goes on from the evening's reports, or starts the next season.
 pub fn App.advance(edit self) {
   claim if fails { old @saved is not none and identical(self, old self) }
+  claim if old @saved is none { io.save never called }
+
+  // A career never plays a seed twice.
+  claim if succeeds and old @stage is :over(_) and old @saved is some(kept) {
+    @seed != old @seed and every played in kept.career.earlier { played.seed != @seed }
+  }
 
   // What's published is what was on the desk, and nothing else adds or changes an evening.
   claim fails or match old @stage {
@@ -112,6 +136,7 @@ pub fn App.advance(edit self) {
 pub fn App.give_up(edit self) {
   require @stage is :morning
   claim if fails { old @saved is not none and identical(self, old self) }
+  claim if old @saved is none { io.save never called }
   claim if succeeds {
     @stage is :over(_)
       and @season.evenings[..(old @season).evenings.size] == (old @season).evenings

@@ -33,7 +33,8 @@ pub fn Career.publish(edit self, forecasts: [Forecast]) {
 }
 
 pub fn Career.begin_season(edit self, seed: u32) {
-  require @current.is_finished() and not @has_had(seed)
+  require @current.is_finished()
+  proved require not @has_had(seed)
 
   @earlier.push(replace(edit @current, Played { seed }))
 }
@@ -75,4 +76,10 @@ pub spec fn is_replay(season: Season, played: Played) -> Bool {
     and every at in 0..played.forecasts.size {
       season.evenings[at].forecast == played.forecasts[at]
     }
+}
+
+// However many sittings it took, the same seed and forecasts make the same season.
+pub proof fn sittings_change_nothing(a: Season, b: Season, played: Played) {
+  require is_replay(a, played) and is_replay(b, played)
+  claim a == b
 }

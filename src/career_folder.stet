@@ -3,7 +3,7 @@ import bytes
 import crc
 import io
 import settings
-import ./career { Career }
+import ./career { Career, carries_on }
 import ./forecast { Forecast }
 
 // Why a career can't be played.
@@ -22,6 +22,7 @@ pub fn Refusal.explanation(self) -> Text {
 // A career that changes only once the change is safely on disk. It's Frozen because the interface
 // copies its state at every key.
 pub type SavedCareer { folder: Path, pub readonly career: Frozen<Career> }
+  claim every method { carries_on((old @career).value, @career.value) }
 
 // Returns none if neither variable is set.
 pub fn find() -> Path? {
@@ -53,18 +54,25 @@ pub fn SavedCareer.open(folder: Path, first_seed: u32) -> SavedCareer {
 }
 
 pub fn SavedCareer.publish(edit self, forecasts: [Forecast]) {
+  claim if succeeds { io.save(_, encode(@career.value), true) returned _ }
+
   var next = copy @career.value
   next.publish(forecasts)
   @change_to(next)
 }
 
 pub fn SavedCareer.begin_season(edit self, seed: u32) {
+  proved require not @career.has_had(seed)
+  claim if succeeds { io.save(_, encode(@career.value), true) returned _ }
+
   var next = copy @career.value
   next.begin_season(seed)
   @change_to(next)
 }
 
 fn SavedCareer.change_to(edit self, take next: Career) {
+  proved require carries_on(@career.value, next)
+
   save(@folder, next)
   @career = Frozen.of(next)
 }
@@ -91,3 +99,5 @@ fn decode(contents: [u8]) -> Career? {
   if checksum != crc.crc32(0, contents[4..]) { return none }
   bytes.try_decode<Career>(contents[4..])
 }
+
+pub proof fn a_career_reads_back(career: Career) { claim decode(encode(career)) == career }

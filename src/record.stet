@@ -29,6 +29,11 @@ fn Share.beats(self, other: Share) -> Bool {
 
 // One for each finished season, the earliest first.
 pub fn outcomes_of(career: Career) -> List<Outcome> {
+  claim result.size == career.finished().size
+  claim every at, outcome in result {
+    outcome.number == at + 1 and outcome.seed == career.finished()[at].seed
+  }
+
   var outcomes = List<Outcome>()
   for at, played in career.finished() { outcomes.push(Outcome.of(at + 1, played)) }
   outcomes
@@ -59,6 +64,9 @@ fn Reveal.of(played: Played) -> Reveal {
 // Returns the position of the highest exact share, the first in a tie.
 pub fn find_best(outcomes: [Outcome]) -> Size {
   require not outcomes.is_empty()
+  claim result < outcomes.size
+  claim every outcome in outcomes { not is_higher(outcome.share, outcomes[result].share) }
+  claim every at in 0..result { is_higher(outcomes[result].share, outcomes[at].share) }
 
   var best: Size = 0
   for at, outcome in outcomes {
@@ -66,6 +74,10 @@ pub fn find_best(outcomes: [Outcome]) -> Size {
   }
 
   best
+}
+
+spec fn is_higher(a: Share, b: Share) -> Bool {
+  a.points.units * b.best_points.units - b.points.units * a.best_points.units > 0
 }
 
 // Returns the earlier seasons, and then the latest five.
