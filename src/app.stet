@@ -147,7 +147,18 @@ pub fn App.give_up(edit self) {
 
   rest = List.filled(day_count - @season.evenings.size, Forecast.even())
   if edit @saved is some(kept) { kept.publish(rest) }
-  for forecast in rest { @season.publish(forecast) }
+  publish_each(edit @season, rest)
   @desk = Desk.new()
   @stage = :over(Review.of(@season) else panic("every day has been published"))
+}
+
+fn publish_each(edit season: Season, forecasts: [Forecast]) {
+  claim is_same_sea(season, old season)
+  claim season.evenings.size == (old season).evenings.size + forecasts.size
+  claim season.evenings[..(old season).evenings.size] == (old season).evenings
+  claim every at in (old season).evenings.size..season.evenings.size {
+    season.evenings[at].forecast == forecasts[at - (old season).evenings.size]
+  }
+
+  for forecast in forecasts { season.publish(forecast) }
 }

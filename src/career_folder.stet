@@ -54,6 +54,12 @@ pub fn SavedCareer.open(folder: Path, first_seed: u32) -> SavedCareer {
 }
 
 pub fn SavedCareer.publish(edit self, forecasts: [Forecast]) {
+  claim @career.earlier == (old @career).earlier
+    and @career.current.seed == (old @career).current.seed
+  claim if succeeds {
+    @career.current.forecasts == (old @career).current.forecasts + forecasts
+  }
+
   claim if succeeds { io.save(_, encode(@career.value), true) returned _ }
 
   var next = copy @career.value
