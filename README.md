@@ -23,7 +23,7 @@ Each forecast is saved before you see its reports, so stop whenever you like. Th
 
 The career is in the folder call-the-surf, under XDG_STATE_HOME or else ~/.local/state. One copy of the game can play it at a time. If it can't be read, the game says so and leaves it alone. To start afresh, move the folder away.
 
-Someone who reads or restores that folder by hand can cheat. It holds the seed of the season that's being played, and putting back an old copy takes back the days since.
+Someone who reads or restores that folder by hand can cheat. It holds the seed of the season that's being played, and putting back an old copy takes back the days since. Seeds are below a million, so a program could also find the seed from the buoys.
 
 ## What's proved
 - **Chances.** Each beach's chances add up to exactly 100. Setting one always works, and gives it the number that was asked for. Which of the others make up the difference is only tested.
