@@ -65,3 +65,25 @@ fn Chances.move_point(edit self, from: Surf, to: Surf) {
   @percents[Int(from)] -= 1
   @percents[Int(to)] += 1
 }
+
+// A way to change a whole row, and how much of each chance's distance from 25 it leaves.
+pub table Lean | twentieths: Int {
+  hedge        | 16
+  bolder       | 25
+}
+
+// Returns the row that's nearest to the exact figures. Rounding each of those wouldn't add up to
+// 100, and some may be below 0, so this deals out the points one at a time.
+pub fn Chances.leaned(self, lean: Lean) -> Chances {
+  var dealt: [Percent; 4] = [0, 0, 0, 0]
+  for _ in 0..100 { dealt[Int(@next_in_line(lean, dealt))] += 1 }
+  Chances { percents: dealt }
+}
+
+// The size that's furthest short of its figure. In a tie, it's the one that the lean favours.
+fn Chances.next_in_line(self, lean: Lean, dealt: [Percent; 4]) -> Surf {
+  Surf.all.max_by(size => {
+    figure = 20 * 25 + lean.twentieths * (@percent(size) - 25)
+    (figure - 20 * dealt[Int(size)], figure - 20 * @percent(size))
+  }) else panic("there are four sizes")
+}
