@@ -1,5 +1,5 @@
 // The forecast that's being written, and the cursor in it.
-import ./chances { Chances, Percent }
+import ./chances { Chances, Lean, Percent }
 import ./coast { Beach, beach_count }
 import ./forecast { Forecast }
 import ./surf { Surf }
@@ -51,6 +51,12 @@ pub fn Desk.set(edit self, percent: Percent) {
   held.retain(other => other != size)
   @draft.at(@beach).set(size, percent, held)
   held.push(size)
+}
+
+pub fn Desk.lean_row(edit self, lean: Lean) { @draft.at(@beach) = @draft.at(@beach).leaned(lean) }
+
+pub fn Desk.lean_table(edit self, lean: Lean) {
+  for edit row in @draft.rows { row = row.leaned(lean) }
 }
 
 pub fn Desk.reset_row(edit self) {

@@ -247,4 +247,8 @@ fn desk_keys(edit work: Desk) {
   if ui.is_pressed(:char('[')) { work.nudge(-1) }
   if ui.is_pressed(:char('a')) { work.set(100) }
   if ui.is_pressed(:char('x')) { work.reset_row() }
+  if ui.is_pressed(:char('h')) { work.lean_row(:hedge) }
+  if ui.is_pressed(:char('b')) { work.lean_row(:bolder) }
+  if ui.is_pressed(:char('H')) { work.lean_table(:hedge) }
+  if ui.is_pressed(:char('B')) { work.lean_table(:bolder) }
 }

@@ -18,7 +18,7 @@ const briefing = """
   You start out knowing nothing, so take a punt. Typing 1441 gets a visit.
   """
 
-const keys: [(Str, Str); 12] = [
+const keys: [(Str, Str); 14] = [
   ("arrows", "move around the table"),
   ("0-9", "set 0% to 90%, and move on"),
   ("+ -", "five more or fewer"),
@@ -26,6 +26,8 @@ const keys: [(Str, Str); 12] = [
   ("a", "all 100%"),
   ("Space", "start the next beach"),
   ("x", "even out this beach"),
+  ("h H", "hedge this beach, or all six"),
+  ("b B", "be bolder here, or at all six"),
   ("n", "read this beach's reports"),
   ("Enter", "publish the forecast"),
   ("c", "your career, unless practising"),
@@ -35,9 +37,9 @@ const keys: [(Str, Str); 12] = [
 
 pub fn draw(edit page: Frame) {
   for at, line in briefing.lines() { page.put(2, 2 + at, line, plain) }
-  rule(edit page, 16, "Morning keys")
+  rule(edit page, 15, "Morning keys")
   for at, (key, action) in keys {
-    page.put(2 + 40 * (at / 6), 17 + at % 6, key.pad_end(8), accent)
+    page.put(2 + 40 * (at / 7), 16 + at % 7, key.pad_end(8), accent)
     page.append(action, plain)
   }
 }
