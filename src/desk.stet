@@ -53,9 +53,20 @@ pub fn Desk.set(edit self, percent: Percent) {
   held.push(size)
 }
 
-pub fn Desk.lean_row(edit self, lean: Lean) { @draft.at(@beach) = @draft.at(@beach).leaned(lean) }
+pub fn Desk.lean_row(edit self, lean: Lean) {
+  claim identical(self, Desk { ..old self, draft: @draft })
+  claim every beach: Beach {
+    before = (old @draft).at(beach)
+    @draft.at(beach) == if beach == @beach { before.leaned(lean) } else { before }
+  }
+
+  @draft.at(@beach) = @draft.at(@beach).leaned(lean)
+}
 
 pub fn Desk.lean_table(edit self, lean: Lean) {
+  claim identical(self, Desk { ..old self, draft: @draft })
+  claim every beach: Beach { @draft.at(beach) == (old @draft).at(beach).leaned(lean) }
+
   for edit row in @draft.rows { row = row.leaned(lean) }
 }
 
