@@ -81,6 +81,8 @@ pub fn Chances.leaned(self, lean: Lean) -> Chances {
   var dealt: [Percent; 4] = [0, 0, 0, 0]
   for count in 0..100 {
     invariant dealt[0] + dealt[1] + dealt[2] + dealt[3] == count
+
+    // The size that gets a point was the furthest short, so it's now at most a point ahead.
     invariant is_fairly_dealt(self, lean, dealt)
 
     dealt[Int(@next_in_line(lean, dealt))] += 1
