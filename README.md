@@ -14,6 +14,8 @@ The first page explains the game and its keys, and `?` brings it back. Press Spa
                    flat   small    good    wild
     Cape Drongo     10%     40%     40%     10%  ░░▒▒▒▒▒▒▒▒▓▓▓▓▓▓▓▓██ Shaz, Davo
 
+`h` hedges the cursor's beach, by taking a fifth off each chance's distance from 25, so that row becomes 13/37/37/13. `b` makes it bolder, by adding a quarter. `H` and `B` do the same to all six beaches. Press again to go further.
+
 Your notebook is below the table. `SE ×1.5(4)` means that in four reports with the swell from the south-east, this beach's waves averaged one and a half times the swell's height. A dot marks today's conditions.
 
 `G` gives up a season. It publishes even tables for today and every day that's left, and opens the reveal.
@@ -27,6 +29,7 @@ Someone who reads or restores that folder by hand can cheat. It holds the seed o
 
 ## What's proved
 - **Chances.** Each beach's chances add up to exactly 100. Setting one always works, and gives it the number that was asked for. Which of the others make up the difference is only tested.
+- **Hedging and being bolder.** The new row is as near to the exact figures as any row of whole percents can be, by the sum of the squared differences, and an even row stays even. Hedging never takes a chance further from 25, or across it. Being bolder never lowers a row's highest chance or raises its lowest. Neither makes a size likelier than one that it was less likely than. They change the chances of just the cursor's beach, or of all six, and leave the cursor and the order of typing alone. Which of two equally near rows you get, and that each key does its own job and only on a morning, are only tested.
 - **Waves.** Every day's swell is one buoy's reading, and its waves come from the season's one set of habits. Publishing never changes habits or waves, and no step of the game swaps its season before the review. The formula for the waves, and that the keys take only those steps, are only tested.
 - **Surfers.** Where each one goes depends on the published table and nothing else. They take their best chance if it's high enough, and otherwise stay home. Ties, and Minh's keeping away from the others, go as NOTES.md says. Where each one lives is only tested.
 - **Reports.** Unless you give up, what's published is the table that was on the desk. A beach has a report exactly when a surfer went there, and the report has that day's real waves. Publishing leaves earlier reports alone.
@@ -40,7 +43,7 @@ Someone who reads or restores that folder by hand can cheat. It holds the seed o
 - **Sittings.** A season that's carried on has the same habits, waves and reports as one that was given the same forecasts in one sitting. It opens on an evening if it has had one. That the screens are the same is only tested.
 - **The record.** It lists each season that has had 28 days once, in order, with its own seed, and no later step changes or removes one's seed or forecasts. A share is rounded down, and the best season has the highest exact share and is the earliest in a tie. The seasons are split into the latest five and the rest. Each row's score, rank and counts, the groups' totals and the pages that Enter opens are only tested.
 
-Apart from setting a chance, the proofs are about calls that return, and don't rule out a panic. Indexes, sums and publishing after the last day are checked at run time.
+Apart from setting a chance and working out a hedged or bolder row, the proofs are about calls that return, and don't rule out a panic. Indexes, sums and publishing after the last day are checked at run time.
 
 The compiler also checks the limits in package.stet. So the game writes only in the career's folder, nothing in src/screens/ can deal the season that's being played or play on in a copy of the game to see what's coming, and no other module can use a new query of a season until it's listed there. src/view.stet has to be able to publish, and that it never does so to a copy is only tested.
 
