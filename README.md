@@ -29,23 +29,25 @@ Someone who reads or restores that folder by hand can cheat. It holds the seed o
 
 ## What's proved
 - **Chances.** Each beach's chances add up to exactly 100. Setting one always works, and gives it the number that was asked for. Which of the others make up the difference is only tested.
-- **Hedging and being bolder.** The new row is as near to the exact figures as any row of whole percents can be, by the sum of the squared differences, and an even row stays even. Hedging never takes a chance further from 25, or across it. Being bolder never lowers a row's highest chance or raises its lowest. Neither makes a size likelier than one that it was less likely than. They change the chances of just the cursor's beach, or of all six, and leave the cursor and the order of typing alone. Which of two equally near rows you get, and that each key does its own job and only on a morning, are only tested.
-- **Waves.** Every day's swell is one buoy's reading, and its waves come from the season's one set of habits. Publishing never changes habits or waves, and no step of the game swaps its season before the review. The formula for the waves, and that the keys take only those steps, are only tested.
+- **Hedging and being bolder.** The new row is the nearest that whole percents can get to shrinking each chance's distance from 25 by a fifth, or growing it by a quarter. Nearest means by the sum of the squared differences. An even row stays even. Hedging never takes a chance further from 25, or across it. Being bolder never lowers a row's highest chance or raises its lowest. Neither makes a size likelier than one that it was less likely than. They change the chances of just the cursor's beach, or of all six, and leave the cursor and the order of typing alone. Which of two equally near rows you get, and that each key does its own job and only on a morning, are only tested.
+- **Waves.** Every day's swell is one buoy's reading, and its waves come from the season's one set of habits. Publishing never changes habits or waves, and no step of the game swaps its season before the reveal. The formula for the waves, and that the keys take only those steps, are only tested.
 - **Surfers.** Where each one goes depends on the published table and nothing else. They take their best chance if it's high enough, and otherwise stay home. Ties, and Minh's keeping away from the others, go as NOTES.md says. Where each one lives is only tested.
-- **Reports.** Unless you give up, what's published is the table that was on the desk. A beach has a report exactly when a surfer went there, and the report has that day's real waves. Publishing leaves earlier reports alone.
-- **Secrets.** Until the last forecast is in, a season's readings, score and refusal to reveal itself are the same whatever its habits, its unseen waves, today's right buoy and its days to come. An evening doesn't depend on the waves where nobody went. Afterward the season reveals its real coastline. The proof covers the questions that a season answers today, so a new one has to be added to it. That the screens show nothing early is only tested.
+- **Reports.** Unless you give up, what's published is the table that you entered. A beach has a report exactly when a surfer went there, and the report has that day's real waves. Publishing leaves earlier reports alone.
+- **Secrets.** Until the last forecast is in, a season tells the rest of the game only what you've seen: this morning's readings, the past evenings and your score. It keeps back its habits, its unseen waves, today's right buoy and its days to come. An evening doesn't depend on the waves where nobody went. After the last day, the season reveals its real coastline. All of that can also be worked out from the seed, so it's only tested that the screens show nothing early.
 - **Score.** A beach is scored exactly when it has a report. Any numbers but the ones you believe can expect fewer points from that beach. It can still pay to shade a number, to get someone to go there or to send them somewhere else. Adding up the points, and which heights count as which size, are only tested.
 - **True odds.** They count the 25 ways that the sandbanks can lie, twice for the shelf buoy and once for each other. That the days are drawn with those chances is only tested.
 - **Marks.** A call is judged only if someone went, and never by how the waves turned out. The true odds are always marked sound, and an even spread is never overconfident. A timid call had some size at least 25 points from its true odds, either way, and a sound one had none. A timid call never gave any size more than the true odds gave their favourite, and hedging the true odds toward an even spread is never overconfident. An overconfident call had at least 25 points in the wrong places, and giving your one favourite size 25 too many is always overconfident. The rest of the line between the marks is only tested, and so is that each call has its own day's numbers, odds, waves and visit.
 - **Verdicts.** A beach is "never looked" exactly when none of its calls was visited, and "barely seen" when one to six were. From seven on, it's "well read" exactly when more than half of them were sound. Otherwise it gets the commoner fault, or "hit and miss" in a tie. So at a beach that's "well read", most visited calls were fewer than 25 points from the true odds on every size. That each verdict is shown in those words, at its own beach, is only tested.
 - **Giving up.** It leaves the days already published alone, makes all the rest even tables, and opens the reveal.
-- **Saving.** In a career, the season in play always has just the forecasts that are in the career, and the career takes a forecast or a new season only once its save has succeeded. If the save fails, the game is left as it was. No step takes back or changes a forecast, or deals a seed that the career has had. What's saved reads back the same, and practice never saves. That a save outlasts a kill or a power cut, that the next start finds it, and that a second copy is kept out are only tested.
+- **Saving.** In a career, a forecast or a next season counts only once its save has succeeded, and the season in play has just the forecasts that counted. If a save fails, you stay where you were. Nothing that you do in the game takes back or changes a forecast, or deals a seed that the career has had. What's saved reads back the same, and practice never saves. It's only tested that the very first season is saved, that a save outlasts a kill or a power cut, that the next start finds it, that a damaged career is left alone, and that a second copy is kept out.
 - **Sittings.** A season that's carried on has the same habits, waves and reports as one that was given the same forecasts in one sitting. It opens on an evening if it has had one. That the screens are the same is only tested.
-- **The record.** It lists each season that has had 28 days once, in order, with its own seed, and no later step changes or removes one's seed or forecasts. A share is rounded down, and the best season has the highest exact share and is the earliest in a tie. The seasons are split into the latest five and the rest. Each row's score, rank and counts, the groups' totals and the pages that Enter opens are only tested.
+- **The record.** It lists each season that has had 28 days once, in order, with its own seed, and nothing that you do in the game changes or removes a season's seed or forecasts. A share is rounded down, and the best season has the highest exact share and is the earliest in a tie. The seasons are split into the latest five and the rest. Each row's score, rank and counts, the true odds' score that its share is measured against, the groups' totals and the pages that Enter opens are only tested.
 
-Apart from setting a chance and working out a hedged or bolder row, the proofs are about calls that return, and don't rule out a panic. Indexes, sums and publishing after the last day are checked at run time.
+The proofs about saving and the record cover the career that one running copy holds, and not what else happens to the folder. So quit the game before you move or replace the folder. A copy that's still open saves over whatever career it finds there, finished seasons and all (see REVIEWS.md).
 
-The compiler also checks the limits in package.stet. So the game writes only in the career's folder, nothing in src/screens/ can deal the season that's being played or play on in a copy of the game to see what's coming, and no other module can use a new query of a season until it's listed there. src/view.stet has to be able to publish, and that it never does so to a copy is only tested.
+Apart from setting a chance and working out a hedged or bolder row, the proofs don't rule out the game stopping with an error. Indexes, sums and publishing after the last day are checked as it runs.
+
+The compiler also checks the limits in package.stet. So the game writes only in the career's folder. A new way to ask a season for something can't be used until it's listed there, and it has to be added to the proof of secrets by hand. The limits don't stop a screen from looking ahead: code in src/screens/ that's given the seed could play the season out through src/record.stet, and src/view.stet could play on in a copy of the game. That neither does is only tested.
 
 ## What's only tested
 Besides the jobs named above: the notebook, ranks and all of the keys and screens.
