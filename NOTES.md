@@ -1,7 +1,7 @@
 # Notes
 
 ## Open questions
-- What should `b` do when a chance is below 5, so that its figure is below 0? The ticket says "as near to those figures as they can be", so that chance stops at 0 and the others share the difference equally. That can move a second favourite toward 25, or past it: 0/60/40/0 becomes 0/63/37/0, and Davo stays home. The other reading is that the whole row stops as soon as one chance reaches 0.
+None.
 
 ## Rules that must always hold
 1. Each beach's chances add up to exactly one hundred.
@@ -30,7 +30,8 @@
 - When a chance is set, those that haven't been typed in that row make up the difference first, and then the one typed longest ago.
 - Backspace goes back a cell, from a beach's first to the last of the beach above. It changes no chance.
 - `h` shrinks each chance's distance from 25 by a fifth at the cursor's beach, and `b` grows it by a quarter. `H` and `B` do so at all six. They work only on a morning with no question open, leave the cursor where it is, and don't count as typing a chance.
-- Those keys give the row of whole percents that's nearest to the exact figures, by the sum of the squared differences. So a row that's nearly even may not move, and equal chances may end up a point apart. If two sizes have the same claim to a point, it goes to the less likely one when hedging and the likelier one when being bolder, and then to the one on the left.
+- If `b` would take a chance below 0, that chance stops at 0, and the others share the difference equally. That can move a second favourite toward 25, or past it: 0/60/40/0 becomes 0/63/37/0, and Davo stays home.
+- All four keys give the row of whole percents that's nearest to the exact figures, by the sum of the squared differences. So a row that's nearly even may not move, and equal chances may end up a point apart. If two sizes have the same claim to a point, it goes to the less likely one when hedging and the likelier one when being bolder, and then to the one on the left.
 - Shaz needs 40% small, Davo 40% good, Kez 30% wild, and Minh 60% small and good together at a beach that the others aren't going to. Each takes their best chance. A tie goes to the beach nearest their home, and then to the western one. Shaz lives at Pavlova Cove, Davo at Dead Ute Bay, Kez at Lost Thong and Minh at Galah Gap.
 - A visited beach is scored once, however many went, by the Brier score: from -125 to +75, with 0 for an even spread. Points are exact, with up to two decimals, because rounding them would reward shading a number.
 - A beach that nobody visited isn't scored. So shading a number to steer a surfer may pay, and that trade is part of the game.
