@@ -1,9 +1,10 @@
 // Runs copies of the real main on a simulated machine, whose disk outlasts them.
+import io
 import tasks
 import extra/tui
 import server/scenarios {
-  HostProcess, becomes_true, main_host, power_loss, read_file_bytes, set_disk_fault, start_command,
-  wait, write_file,
+  HostProcess, becomes_true, main_host, power_loss, read_file_bytes, remove_file, set_disk_fault,
+  start_command, wait, write_file,
 }
 import ./career { Career }
 import ./career_folder { file_of }
@@ -147,6 +148,53 @@ test "with no home, there's only practice" with scenarios {
     refused = start_command("")
     expect refused.wait_for_exit(1s) == 1 and refused.stderr().contains("HOME")
     press(start("--seed 7"), "", "How to play")
+  })
+}
+
+const changed_message = "Your career has changed on disk. Quit and start again."
+
+fn career_on_disk() -> List<u8> { read_file_bytes(file) else panic("there's no career") }
+
+test "an open copy leaves alone a career that's put back over its own" with scenarios {
+  at_home(() => {
+    first = start()
+    press(first, " GyNGyNGyNc", "3 seasons")
+    kill(first)
+    backup = career_on_disk()
+    remove_file(file)
+
+    second = start()
+    press(second, " ", "Morning of day 1 ")
+    write_file(file, backup)
+    press(second, "1441\r", changed_message)
+    refused = screen(second)
+    expect refused.contains("Morning of day 1 ")
+    expect refused.words().list().join(" ").contains("Cape Drongo 10% 40% 40% 10%")
+    press(second, "G", "Give up this season?")
+    press(second, "y", refused)
+    expect career_on_disk() == backup
+
+    kill(second)
+    press(start(), " c", "3 seasons")
+  })
+}
+
+test "swapping the folder doesn't let two copies publish the same day" with scenarios {
+  at_home(() => {
+    write_file(file, file_of(Career.new(7)))
+    first = start()
+    press(first, " ", "Morning of day 1 ")
+    main_host().run_function(() => io.rename("/home/kim/.local/state", "/home/kim/old"))
+    write_file(file, file_of(Career.new(7)))
+
+    second = start()
+    press(second, " 1441\r", "Score +21")
+    press(first, each("0640\r", "1441\r"), changed_message)
+    expect screen(first).contains("Morning of day 1 ")
+
+    kill(first)
+    kill(second)
+    press(start(), "", "Score +21")
   })
 }
 

@@ -1,4 +1,5 @@
 // A Session runs the view with no terminal.
+import io
 import random
 import system { FakeDisk }
 import extra/tui { Color }
@@ -852,4 +853,26 @@ test "neither the career's pages nor a failed save give away the season that's b
   Fs.free_bytes = 0
   career_tour: List<Text> = ["c", "\r", " ", " ", "\x1b", down, "\r", " ", " ", "\x1b", "\x1b"]
   expect_no_leak(player.game, edit rng, career_tour + ["0550", "\r", "G", "y", "c", "q"])
+}
+
+const career_file = "state/career"
+const changed_message = "Your career has changed on disk. Quit and start again."
+
+test "while the career's file is away nothing is saved, and saving works once it's back" {
+  (keys, step, next) = each(
+    ("1441", "\r", "Evening of day 1 "),
+    ("1441", "Gy", "The coastline"),
+    ("Gy", "N", "Morning of day 1 "),
+  )
+
+  var player = Player.in_career(), before = player.frame_after(keys).runs()
+  io.rename(career_file, "elsewhere")
+  page = player.frame_after(step)
+  expect words_at(page, 1) == changed_message
+  before[1] = page.runs()[1]
+  expect page.runs() == before and io.list_names("state") == []
+
+  io.rename("elsewhere", career_file)
+  screen = player.press(step)
+  expect screen.contains(next) and not screen.contains(changed_message)
 }
