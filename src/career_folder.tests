@@ -21,6 +21,19 @@ pub fn reseeded(kept: SavedCareer, seed: u32) -> SavedCareer {
 // Opens the career as the next start would.
 pub fn reopened() -> SavedCareer { SavedCareer.open("state", 7) }
 
+// When the disk is `full`, a save changes nothing. When it's `unsynced`, the new file is in place
+// before the save fails.
+pub type Fault = healthy | full | unsynced
+
+pub fn with_fault<R: Owned>(fault: Fault, work: fn() -> R) -> R {
+  room = Fs.free_bytes
+  if fault is :full { Fs.free_bytes = 0 }
+  if fault is :unsynced { Fs.syncs_before_failure = 1 }
+  outcome = work()
+  (Fs.free_bytes, Fs.syncs_before_failure) = (room, none)
+  outcome
+}
+
 test "a career is saved when it begins, and then keeps its seed" {
   _lock = lock("state")
   expect SavedCareer.open("state", 12).career.value == Career.new(12)
@@ -41,6 +54,18 @@ test "a save that fails changes nothing" {
   Fs.free_bytes = 0
   expect kept.publish([Forecast.even()]) fails io.Error { reason: :full, .. }
   expect kept.career.value == Career.new(7) and reopened().career == kept.career
+}
+
+test "a save that fails may have gone through, and the next one still works" {
+  var kept = saved(Career.new(7))
+  with_fault(:unsynced, () => kept.publish([Forecast.even()]) catch _ {})
+  expect kept.career.value == Career.new(7)
+  expect reopened().career.current.forecasts == [Forecast.even()]
+
+  next = each(Forecast.even(), at_drongo(row(0, 60, 40, 0)))
+  kept.publish([next])
+  Disk.restart(each(0..9))
+  expect reopened().career.current.forecasts == [next]
 }
 
 test "only one copy has the folder at a time" {

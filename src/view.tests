@@ -5,7 +5,7 @@ import system { FakeDisk }
 import extra/tui { Color }
 import ./app { twin_of }
 import ./career { Career, career_of }
-import ./career_folder { reopened, saved }
+import ./career_folder { Fault, file_of, reopened, saved, with_fault }
 import ./chances { Chances }
 import ./coast { Beach }
 import ./record { sample_career }
@@ -875,4 +875,52 @@ test "while the career's file is away nothing is saved, and saving works once it
   io.rename("elsewhere", career_file)
   screen = player.press(step)
   expect screen.contains(next) and not screen.contains(changed_message)
+}
+
+fn career_on_disk() -> List<u8>? { Fs.files.get(career_file) }
+
+fn progress(game: App) -> (u32, Size) { (game.seed, game.season.evenings.size) }
+
+// Types a table and publishes it, gives up or starts a season, with this fault on the disk.
+fn Player.try_to_save(edit self, choice: u8, fault: Fault) -> Text {
+  if @game.stage is :evening { _ = @press(" ") }
+  keys = if @game.stage is :morning { ["0640\r", "1441\r", "Gy"][choice % 3] } else { "N" }
+  with_fault(fault, () => @press(keys))
+}
+
+// A key that saves, or something that's done to the file behind the game's back. `restore` picks
+// any file that there has been, and `put_back` the one that the game left.
+type DiskStep = save(u8, Fault) | remove | restore(u8) | put_back
+
+test "whatever is done to the file, a copy saves over its own career and no other" (
+  steps: List<DiskStep>,
+) {
+  var player = Player.in_career()
+  var own: List<List<u8>?> = [career_on_disk()]
+  var files = own + [file_of(sample_career(1)), file_of(Career.new(8)), concat(["junk"])]
+  for step in steps.first_items(30) {
+    match step {
+      :remove => put_on_disk(none)
+      :restore(choice) => put_on_disk(files[choice % files.size])
+      :put_back => put_on_disk(own[own.size - 1])
+      :save(choice, fault) => {
+        (found, before) = (career_on_disk(), progress(player.game))
+        screen = player.try_to_save(choice, fault)
+        expect screen.contains(changed_message) == not own.has(found)
+        if not own.has(found) {
+          expect career_on_disk() == found and progress(player.game) == before
+          continue
+        }
+
+        expect (progress(player.game) != before) == (fault is :healthy)
+        if fault is :healthy { own.clear() }
+        own.push(career_on_disk())
+        files.push(career_on_disk())
+      }
+    }
+  }
+}
+
+fn put_on_disk(contents: List<u8>?) {
+  if contents is some(file) { io.save(career_file, file) } else { io.remove(career_file) }
 }
