@@ -20,6 +20,7 @@ None.
 14. Hedging never takes a chance further from 25, or across it.
 15. None of `h`, `b`, `H` and `B` makes a size likelier than one that it was less likely than.
 16. `h` and `b` change no other beach's chances.
+17. A copy never saves over a career that was changed behind its back before the save began.
 
 ## Other rules
 - Surf is flat below 0.5 m, small below 1 m, good below 2 m, and otherwise wild.
@@ -45,7 +46,8 @@ None.
 - A career season is saved when it begins, and each forecast before its evening is shown. A start opens on the evening of the season's last published day, even day 28, or on the help page if there's none.
 - If the career can't be read, its folder can't be made, another copy is playing it or its first season can't be saved, the game says which, names the folder and exits with 1. It changes nothing in a career that it refuses.
 - If a save fails during play, I stay where I was, with my table and a message, until a save works. If I stop there, the next start may find that the save went through after all, and then it stands.
-- A career's file that's empty, cut short or fails its checksum counts as unreadable. With neither XDG_STATE_HOME nor HOME set, there's only practice.
+- If the career on disk isn't the one that this copy last read or saved, byte for byte, or is gone, then publishing, giving up and a new season save nothing. I stay where I was, with my table and "Your career has changed on disk. Quit and start again." Saving works again once that career is back. What the copy's own save left there, though it seemed to fail, isn't a change.
+- A career's file that's empty, cut short or fails its checksum counts as unreadable, and so does one that's a link to somewhere outside the folder. With neither XDG_STATE_HOME nor HOME set, there's only practice.
 - `G` works on a morning, and not from the notebook or the help page. On `y`, today and all the days left are published as even tables in one save, and the reveal opens.
 - `c` works on a career's morning or reveal. The page opens on the newest season, and Up and Down stop at the ends of the list. A past season's reveal opens on its coastline, and `N` does nothing there.
 - A season joins the record when day 28 is published. Its share is its score as a percentage of the true odds' score, and a group's is its total over their total. Shares are shown rounded down, so -24.9% is -25%. The best season has the highest exact share, and is the earliest in a tie.

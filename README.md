@@ -25,6 +25,11 @@ Each forecast is saved before you see its reports, so stop whenever you like. Th
 
 The career is in the folder call-the-surf, under XDG_STATE_HOME or else ~/.local/state. One copy of the game can play it at a time. If it can't be read, the game says so and leaves it alone. To start afresh, move the folder away.
 
+If the career is replaced or removed while the game is open, the game saves nothing and says "Your career has changed on disk. Quit and start again." Put that career back, and saving works again. There are limits:
+- A change that's made during a save can still be lost.
+- In a folder that several machines share, the locks may hold on just one machine, and a change may be seen late. So play it from one at a time.
+- A save that seemed to fail may have gone through, and the copy that made it can still replace it. If you swap the folder just then, a second copy can get in and show that day's reports first.
+
 Someone who reads or restores that folder by hand can cheat. It holds the seed of the season that's being played, and putting back an old copy takes back the days since. Seeds are below a million, so a program could also find the seed from the buoys.
 
 ## What's proved
@@ -39,11 +44,9 @@ Someone who reads or restores that folder by hand can cheat. It holds the seed o
 - **Marks.** A call is judged only if someone went, and never by how the waves turned out. The true odds are always marked sound, and an even spread is never overconfident. A timid call had some size at least 25 points from its true odds, either way, and a sound one had none. A timid call never gave any size more than the true odds gave their favourite, and hedging the true odds toward an even spread is never overconfident. An overconfident call had at least 25 points in the wrong places, and giving your one favourite size 25 too many is always overconfident. The rest of the line between the marks is only tested, and so is that each call has its own day's numbers, odds, waves and visit.
 - **Verdicts.** A beach is "never looked" exactly when none of its calls was visited, and "barely seen" when one to six were. From seven on, it's "well read" exactly when more than half of them were sound. Otherwise it gets the commoner fault, or "hit and miss" in a tie. So at a beach that's "well read", most visited calls were fewer than 25 points from the true odds on every size. That each verdict is shown in those words, at its own beach, is only tested.
 - **Giving up.** It leaves the days already published alone, makes all the rest even tables, and opens the reveal.
-- **Saving.** In a career, a forecast or a next season counts only once its save has succeeded, and the season in play has just the forecasts that counted. If a save fails, you stay where you were. Nothing that you do in the game takes back or changes a forecast, or deals a seed that the career has had. What's saved reads back the same, and practice never saves. It's only tested that the very first season is saved, that a save outlasts a kill or a power cut, that the next start finds it, that a damaged career is left alone, and that a second copy is kept out.
+- **Saving.** In a career, a forecast or a next season counts only once its save has succeeded, and the season in play has just the forecasts that counted. If a save fails, you stay where you were. Nothing that you do in the game takes back or changes a forecast, or deals a seed that the career has had. What's saved reads back the same, and practice never saves. It's only tested that the very first season is saved, that a save outlasts a kill or a power cut, that the next start finds it, that a damaged or changed career is left alone, and that a second copy is kept out.
 - **Sittings.** A season that's carried on has the same habits, waves and reports as one that was given the same forecasts in one sitting. It opens on an evening if it has had one. That the screens are the same is only tested.
 - **The record.** It lists each season that has had 28 days once, in order, with its own seed, and nothing that you do in the game changes or removes a season's seed or forecasts. A share is rounded down, and the best season has the highest exact share and is the earliest in a tie. The seasons are split into the latest five and the rest. Each row's score, rank and counts, the true odds' score that its share is measured against, the groups' totals and the pages that Enter opens are only tested.
-
-The proofs about saving and the record cover the career that one running copy holds, and not what else happens to the folder. So quit the game before you move or replace the folder. A copy that's still open saves over whatever career it finds there, finished seasons and all (see REVIEWS.md).
 
 Apart from setting a chance and working out a hedged or bolder row, the proofs don't rule out the game stopping with an error. Indexes, sums and publishing after the last day are checked as it runs.
 

@@ -1,5 +1,6 @@
 // Where the player is in the game. This module knows nothing of keys or drawing.
-import io
+import file_changes { Snapshot }
+import system { FsError }
 import ./bookmark { Bookmark }
 import ./career { Career, carries_on, is_replay }
 import ./career_folder { SavedCareer }
@@ -27,7 +28,7 @@ pub type App {
   // This is none in practice.
   pub readonly saved: SavedCareer? = none,
   // Why the last step wasn't taken, until one is.
-  pub save_failure: Text? = none,
+  pub save_failure: FsError? = none,
   pub desk: Desk,
   // The career page, if it's open. The help page can open over it.
   pub logbook: Logbook? = none,
@@ -95,10 +96,18 @@ pub fn App.would_lose_work(self) -> Bool {
   }
 }
 
+// It's a career, and all that may differ is what it knows about its file.
+spec fn stays_put(before: App, after: App) -> Bool {
+  before.saved is some(was)
+    and after.saved is some(kept)
+    and kept.career == was.career
+    and identical(App { ..after, saved: before.saved }, before)
+}
+
 // Publishes the morning's forecast, goes on from the evening's reports, or starts the next season.
 pub fn App.advance(edit self) {
-  claim if fails { old @saved is not none and identical(self, old self) }
-  claim if old @saved is none { io.save never called }
+  claim if fails { stays_put(old self, self) }
+  claim if old @saved is none { Snapshot.replace_if_unchanged never called }
 
   // A career never plays a seed twice.
   claim if succeeds and old @stage is :over(_) and old @saved is some(kept) {
@@ -135,8 +144,8 @@ pub fn App.advance(edit self) {
 // Publishes even tables for today and every day that's left, and opens the review.
 pub fn App.give_up(edit self) {
   require @stage is :morning
-  claim if fails { old @saved is not none and identical(self, old self) }
-  claim if old @saved is none { io.save never called }
+  claim if fails { stays_put(old self, self) }
+  claim if old @saved is none { Snapshot.replace_if_unchanged never called }
   claim if succeeds {
     @stage is :over(_)
       and @season.evenings[..(old @season).evenings.size] == (old @season).evenings

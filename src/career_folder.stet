@@ -1,6 +1,7 @@
 // Keeps a career on disk, in one file that's replaced whole at each change.
 import bytes
 import crc
+import file_changes { Snapshot }
 import io
 import settings
 import ./career { Career, carries_on }
@@ -21,7 +22,13 @@ pub fn Refusal.explanation(self) -> Text {
 
 // A career that changes only once the change is safely on disk. It's Frozen because the interface
 // copies its state at every key.
-pub type SavedCareer { folder: Path, pub readonly career: Frozen<Career> }
+pub type SavedCareer {
+  folder: Path,
+  pub readonly career: Frozen<Career>,
+  // The only files that this copy may save over: the one that it last read or saved, and any that
+  // it has left there since, in a save that seemed to fail.
+  own_files: List<Frozen<List<u8>>>,
+}
   claim every method { carries_on((old @career).value, @career.value) }
 
 // Returns none if neither variable is set.
@@ -41,16 +48,20 @@ pub fn lock(folder: Path) -> io.Lock {
 
 // Reads the career, or begins one with this seed if there's none. Hold the folder's lock first.
 pub fn SavedCareer.open(folder: Path, first_seed: u32) -> SavedCareer {
-  if load(folder) is some(career) {
+  found = file_changes.snapshot("{folder}/career") catch e { fail Refusal.unreadable(e) }
+  if found.bytes is some(contents) {
+    career = decode(contents) else fail Refusal.damaged
+
     // The last copy may have stopped before its save was durable. If that day were shown now, a
     // power cut could still take it back.
     io.sync(folder) catch e { fail Refusal.unsaved(e) }
-    return SavedCareer { folder, career: Frozen.of(career) }
+    return SavedCareer { folder, career: Frozen.of(career), own_files: [Frozen.of(contents)] }
   }
 
   career = Career.new(first_seed)
-  save(folder, career) catch e { fail Refusal.unsaved(e) }
-  SavedCareer { folder, career: Frozen.of(career) }
+  contents = encode(career)
+  found.replace_if_unchanged("{folder}/career", contents) catch e { fail Refusal.unsaved(e) }
+  SavedCareer { folder, career: Frozen.of(career), own_files: [Frozen.of(contents)] }
 }
 
 pub fn SavedCareer.publish(edit self, forecasts: [Forecast]) {
@@ -60,7 +71,9 @@ pub fn SavedCareer.publish(edit self, forecasts: [Forecast]) {
     @career.current.forecasts == (old @career).current.forecasts + forecasts
   }
 
-  claim if succeeds { io.save(_, encode(@career.value), true) returned _ }
+  claim if succeeds {
+    Snapshot.replace_if_unchanged(_, _, encode(@career.value), _) returned _
+  }
 
   var next = copy @career.value
   next.publish(forecasts)
@@ -69,30 +82,49 @@ pub fn SavedCareer.publish(edit self, forecasts: [Forecast]) {
 
 pub fn SavedCareer.begin_season(edit self, seed: u32) {
   proved require not @career.has_had(seed)
-  claim if succeeds { io.save(_, encode(@career.value), true) returned _ }
+  claim if succeeds {
+    Snapshot.replace_if_unchanged(_, _, encode(@career.value), _) returned _
+  }
 
   var next = copy @career.value
   next.begin_season(seed)
   @change_to(next)
 }
 
+// Fails with :changed if the file isn't this copy's own. The lock can't rule that out, since it
+// only keeps out other copies, and only until the folder is replaced.
 fn SavedCareer.change_to(edit self, take next: Career) {
   proved require carries_on(@career.value, next)
 
-  save(@folder, next)
-  @career = Frozen.of(next)
-}
-
-fn load(folder: Path) -> Career? {
-  contents = io.read("{folder}/career") catch e {
-    if e.reason is :missing { return none }
-    fail Refusal.unreadable(e)
+  file: Path = "{@folder}/career"
+  found = file_changes.snapshot(file) catch e {
+    fail if e.reason is :not_folder | :is_folder | :not_file { io.error(file, :changed) } else { e }
   }
 
-  some(decode(contents) else fail Refusal.damaged)
+  if not @owns(found) { fail io.error(file, :changed) }
+
+  contents = encode(next)
+  found.replace_if_unchanged(file, contents) catch e {
+    if e.reason is not :changed and may_hold(file, contents) {
+      @own_files.push_unique(Frozen.of(contents))
+    }
+
+    fail e
+  }
+
+  @career = Frozen.of(next)
+  @own_files = [Frozen.of(contents)]
 }
 
-fn save(folder: Path, career: Career) { io.save("{folder}/career", encode(career)) }
+fn SavedCareer.owns(self, found: Snapshot) -> Bool {
+  found.bytes is some(contents) and @own_files.any(own => own.value == contents)
+}
+
+// Says whether a save that failed may have gone through. If it plainly didn't, the same bytes can
+// only turn up later because another copy has published that day, and shown its reports.
+fn may_hold(file: Path, contents: [u8]) -> Bool {
+  (io.read(file) == contents) catch _ { true }
+}
 
 // A checksum comes first, since a damaged seed would otherwise read as a different season.
 fn encode(career: Career) -> List<u8> {

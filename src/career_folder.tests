@@ -8,7 +8,7 @@ with Fs, Disk, FileInfo, FileControl = FakeDisk.new(), Env = FakeEnv.new()
 // Puts this career on the disk, and opens it.
 pub fn saved(career: Career) -> SavedCareer {
   io.make_folders("state")
-  save("state", career)
+  io.save("state/career", encode(career))
   reopened()
 }
 
@@ -66,6 +66,42 @@ test "a save that fails may have gone through, and the next one still works" {
   kept.publish([next])
   Disk.restart(each(0..9))
   expect reopened().career.current.forecasts == [next]
+}
+
+test "a save that failed doesn't excuse another copy's save of the same table" {
+  var first = saved(Career.new(7)), second = reopened()
+  with_fault(:full, () => first.publish([Forecast.even()]) catch _ {})
+  second.publish([Forecast.even()])
+  expect first.publish([at_drongo(row(0, 60, 40, 0))]) fails io.Error { reason: :changed, .. }
+  expect reopened().career == second.career
+}
+
+test "a career counts as changed if its folder is gone, or something else is in its place" {
+  var kept = saved(Career.new(7))
+  io.rename("state", "elsewhere")
+  match each(0..3) {
+    0 => {}
+    1 => io.save("state", "notes")
+    else => io.make_folders("state/career")
+  }
+
+  before = (copy Fs.files, copy Fs.folders)
+  expect kept.publish([Forecast.even()]) fails io.Error { reason: :changed, .. }
+  expect (Fs.files, Fs.folders) == before
+}
+
+test "whichever calls fail, a copy never takes its own save for a change" {
+  var kept = saved(Career.new(7))
+  calls = each(0..60)
+  Fs.failing_calls = [calls] + List.filled(each(0, 9), 0)
+  kept.publish([Forecast.even()]) catch _ {}
+
+  // So no call was left out.
+  if calls == 59 { expect Fs.failing_calls.size > 0 and Fs.failing_calls[0] > 0 }
+
+  Fs.failing_calls = []
+  kept.publish([at_drongo(row(0, 60, 40, 0))])
+  expect reopened().career == kept.career
 }
 
 test "only one copy has the folder at a time" {

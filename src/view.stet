@@ -1,4 +1,5 @@
 // Which screen is shown, and what each key does there.
+import system { FsError }
 import extra/term_ui as ui
 import extra/tui { Frame }
 import ./app { App }
@@ -53,12 +54,12 @@ pub fn show(edit game: App) {
 
 fn advance(edit game: App) {
   game.save_failure = none
-  game.advance() catch e { game.save_failure = "{e.reason}" }
+  game.advance() catch e { game.save_failure = e.reason }
 }
 
 fn give_up(edit game: App) {
   game.save_failure = none
-  game.give_up() catch e { game.save_failure = "{e.reason}" }
+  game.give_up() catch e { game.save_failure = e.reason }
 }
 
 fn confirm_quit(edit game: App) {
@@ -166,7 +167,7 @@ fn show_reveal(
   seed: u32,
   edit place: Bookmark,
   other_hints: [(Str, Str)],
-  save_failure: Text? = none,
+  save_failure: FsError? = none,
 ) {
   var hints: List<(Str, Str)> = [("Space", "next page")]
   if place.chapter is :calls { hints.insert(0, ("arrows", "pick a call")) }

@@ -1,4 +1,5 @@
 // The colours and small drawings that the screens share.
+import system { FsError }
 import extra/tui { Color, Frame, Style }
 import ../chances { Chances }
 import ../score { Points }
@@ -37,8 +38,14 @@ pub fn title_bar(edit page: Frame, heading: Str, points: Points) {
   right_aligned(edit page, page_columns - 1, 0, "Score {signed(points)}", banner)
 }
 
-pub fn save_failure_bar(edit page: Frame, reason: Str) {
-  page.put(0, 1, " Couldn't save your career: {reason}. Try again.".pad_end(page_columns), alarm)
+pub fn save_failure_bar(edit page: Frame, reason: FsError) {
+  message = if reason is :changed {
+    "Your career has changed on disk. Quit and start again."
+  } else {
+    "Couldn't save your career: {reason}. Try again."
+  }
+
+  page.put(0, 1, " {message}".pad_end(page_columns), alarm)
 }
 
 // Each hint is a key and what it does.
