@@ -48,6 +48,11 @@ pub fn lock(folder: Path) -> io.Lock {
 
 // Reads the career, or begins one with this seed if there's none. Hold the folder's lock first.
 pub fn SavedCareer.open(folder: Path, first_seed: u32) -> SavedCareer {
+  claim before Snapshot.replace_if_unchanged(seen, _, _, _) { seen.bytes is none }
+  claim if succeeds {
+    result.own_files.size == 1 and decode(result.own_files[0].value) == result.career.value
+  }
+
   found = file_changes.snapshot("{folder}/career") catch e { fail Refusal.unreadable(e) }
   if found.bytes is some(contents) {
     career = decode(contents) else fail Refusal.damaged
@@ -95,6 +100,15 @@ pub fn SavedCareer.begin_season(edit self, seed: u32) {
 // only keeps out other copies, and only until the folder is replaced.
 fn SavedCareer.change_to(edit self, take next: Career) {
   proved require carries_on(@career.value, next)
+  claim before Snapshot.replace_if_unchanged(seen, _, _, _) {
+    seen.bytes is some(held) and any own in old @own_files { own.value == held }
+  }
+
+  claim if succeeds {
+    @own_files.size == 1 and @own_files[0].value == encode(@career.value)
+  }
+
+  claim every own in @own_files { (old @own_files).has(own) or own.value == encode(old next) }
 
   file: Path = "{@folder}/career"
   found = file_changes.snapshot(file) catch e {

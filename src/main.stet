@@ -2,6 +2,7 @@
 //
 // Runs Call the Surf on the terminal until the player quits.
 import cli
+import file_changes { Snapshot }
 import io
 import screen_io { ScreenIo }
 import terminal
@@ -14,6 +15,15 @@ import ./view
 data Options is cli.Cli {
   seed: u32?,  // practise on this season, and leave the career alone
 }
+
+// A file is only ever written by a call that first checks what it holds.
+claim never uses files except [
+  files.read,
+  io.make_folders,
+  io.lock,
+  io.sync,
+  Snapshot.replace_if_unchanged,
+]
 
 // How long the program has to finish after a signal such as SIGTERM.
 const time_to_stop = 5s
