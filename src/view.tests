@@ -8,6 +8,7 @@ import ./career { Career, career_of }
 import ./career_folder { Fault, file_of, reopened, saved, with_fault }
 import ./chances { Chances }
 import ./coast { Beach }
+import ./helpers { row }
 import ./record { sample_career }
 import ./screens/reading { colors_of, words_at }
 import ./season { Evening }
@@ -923,4 +924,27 @@ test "whatever is done to the file, a copy saves over its own career and no othe
 
 fn put_on_disk(contents: List<u8>?) {
   if contents is some(file) { io.save(career_file, file) } else { io.remove(career_file) }
+}
+
+test "too timid and too sure are only said where b or h would have been expected to gain" {
+  (seed, keys, expected, counts, points): (u32, Text, Text, List<Text>, Text) = each(
+    (24, "1441", "hit and miss", ["3", "13", "12"], "-312"),
+    (31, "1234", "hit and miss", ["4", "11", "13"], "+160"),
+    (7, "2422", "too timid", ["3", "15", "10"], "+196"),
+    (7, "0640", "too sure", ["6", "6", "16"], "+84"),
+  )
+
+  var player = Player.new(seed)
+  coastline = player.frame_after("{keys}\r ".repeat(28))
+  expect words_at(coastline, 0).ends_with("Score {points}")
+  expect words_at(coastline, 19) == expected + " never looked".repeat(5)
+  expect words_at(player.frame_after(" "), 4) == expected
+  expect mark_counts(player.frame_after(" ")) == counts
+}
+
+test "a past season's reveal has the same verdicts, and its row is as it was" {
+  var player = Player.in_career(career_of([(24, row(10, 40, 40, 10))]))
+  expect words_at(player.frame_after(" Nc"), 7) == "▸ 1 24 -312 -9% Blow-in 3 of 28"
+  expect words_at(player.frame_after("\r"), 19).starts_with("hit and miss ")
+  expect words_at(player.frame_after(" "), 4) == "hit and miss"
 }
