@@ -1,8 +1,8 @@
 // Judges a finished season's forecasts against what was hidden.
-import ./chances { Chances, Percent }
+import ./chances { Chances, Lean, Percent }
 import ./coast { Beach }
 import ./forecast { Forecast }
-import ./score { Points }
+import ./score { Points, expected_score }
 import ./season { Season, Truth }
 import ./surf { Height, Surf, size_of }
 
@@ -192,6 +192,21 @@ pub fn verdict(calls: [Call]) -> Verdict {
 }
 
 spec fn marked(calls: [Call], mark: Mark) -> Int { calls.count(call => call.mark() == mark) }
+
+// Nobody is steered toward a key that the true odds wouldn't expect to gain them points.
+pub proof fn advice_pays(calls: [Call]) {
+  claim if verdict(calls) is :too_timid { expected_gain(calls, :bolder) > 0 }
+  claim if verdict(calls) is :too_sure { expected_gain(calls, :hedge) > 0 }
+}
+
+// What one press on each visited call would have added to the score that the true odds expect.
+spec fn expected_gain(calls: [Call], lean: Lean) -> Int {
+  calls.sum(call => if call.was_seen {
+    expected_score(call.odds, call.said.leaned(lean)) - expected_score(call.odds, call.said)
+  } else {
+    0
+  })
+}
 
 // Nobody is praised for a beach unless most of their calls there were near the true odds.
 pub proof fn praise_is_earned(calls: [Call]) {

@@ -24,7 +24,7 @@ fn miss(chances: Chances, outcome: Surf) -> Int {
 }
 
 // The total, in hundredths of a point, over 100 days that turn out as the forecaster believes.
-spec fn expected_score(belief: Chances, published: Chances) -> Int {
+pub spec fn expected_score(belief: Chances, published: Chances) -> Int {
   belief.percent(:flat) * points(published, :flat).units
     + belief.percent(:small) * points(published, :small).units
     + belief.percent(:good) * points(published, :good).units
