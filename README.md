@@ -42,7 +42,7 @@ Someone who reads or restores that folder by hand can cheat. It holds the seed o
 - **Score.** A beach is scored exactly when it has a report. Any numbers but the ones you believe can expect fewer points from that beach. It can still pay to shade a number, to get someone to go there or to send them somewhere else. Adding up the points, and which heights count as which size, are only tested.
 - **True odds.** They count the 25 ways that the sandbanks can lie, twice for the shelf buoy and once for each other. That the days are drawn with those chances is only tested.
 - **Marks.** A call is judged only if someone went, and never by how the waves turned out. The true odds are always marked sound, and an even spread is never overconfident. A timid call had some size at least 25 points from its true odds, either way, and a sound one had none. A timid call never gave any size more than the true odds gave their favourite, and hedging the true odds toward an even spread is never overconfident. An overconfident call had at least 25 points in the wrong places, and giving your one favourite size 25 too many is always overconfident. The rest of the line between the marks is only tested, and so is that each call has its own day's numbers, odds, waves and visit.
-- **Verdicts.** A beach is "never looked" exactly when none of its calls was visited, and "barely seen" when one to six were. From seven on, it's "well read" exactly when more than half of them were sound. Otherwise it gets the commoner fault, or "hit and miss" in a tie. So at a beach that's "well read", most visited calls were fewer than 25 points from the true odds on every size. That each verdict is shown in those words, at its own beach, is only tested.
+- **Verdicts.** A beach is "never looked" exactly when none of its calls was visited, and "barely seen" when one to six were. From seven on, it's "well read" exactly when more than half of them were sound. Otherwise it's "too timid" exactly when that's the commoner fault and one press of `b` on each visited call would have raised the total score that the true odds expect from them, and "too sure" likewise with `h`. The rest are "hit and miss". So at a beach that's "well read", most visited calls were fewer than 25 points from the true odds on every size. That each verdict is shown in those words, at its own beach, is only tested.
 - **Giving up.** It leaves the days already published alone, makes all the rest even tables, and opens the reveal.
 - **Saving.** In a career, a forecast or a next season counts only once its save has succeeded, and the season in play has just the forecasts that counted. If a save fails, you stay where you were. Nothing that you do in the game takes back or changes a forecast, or deals a seed that the career has had. What's saved reads back the same, and practice never saves. It's only tested that the very first season is saved, that a save outlasts a kill or a power cut, that the next start finds it, that a damaged career is left alone, and that a second copy is kept out.
 - **Saving over.** A copy only asks to replace a file that it has just read and found to be its own: the one that it opened or last saved, or one that it has tried to save since. A first season is only saved where there was no file. The game has no other way to write one. It's only tested that a try which didn't go through isn't counted as its own, that saving works whenever the career is its own, and that the message is shown.

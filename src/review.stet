@@ -2,7 +2,7 @@
 import ./chances { Chances, Lean, Percent }
 import ./coast { Beach }
 import ./forecast { Forecast }
-import ./score { Points, expected_score }
+import ./score { Points, expected_loss, expected_score }
 import ./season { Season, Truth }
 import ./surf { Height, Surf, size_of }
 
@@ -167,13 +167,16 @@ pub fn verdict(calls: [Call]) -> Verdict {
   claim (result is :never_looked) == not calls.any(call => call.was_seen)
   claim (result is :barely_looked) == (1 <= calls.count(call => call.was_seen) < 7)
 
-  // From seven visits on, it takes more than half to be well read, or else the commoner fault wins.
+  // From seven visits on, it takes more than half to be well read. Otherwise the commoner fault
+  // wins, so long as its remedy would have paid.
   claim if calls.count(call => call.was_seen) >= 7 {
     if 2 * marked(calls, :sound) > calls.count(call => call.was_seen) {
       result is :well_read
-    } else if marked(calls, :timid) > marked(calls, :overconfident) {
+    } else if marked(calls, :timid) > marked(calls, :overconfident)
+        and expected_gain(calls, :bolder) > 0 {
       result is :too_timid
-    } else if marked(calls, :timid) < marked(calls, :overconfident) {
+    } else if marked(calls, :timid) < marked(calls, :overconfident)
+        and expected_gain(calls, :hedge) > 0 {
       result is :too_sure
     } else {
       result is :hit_and_miss
@@ -187,8 +190,20 @@ pub fn verdict(calls: [Call]) -> Verdict {
 
   timid = calls.count(call => call.mark() is :timid)
   overconfident = calls.count(call => call.mark() is :overconfident)
-  if timid == overconfident { return :hit_and_miss }
-  if timid > overconfident { :too_timid } else { :too_sure }
+  if timid > overconfident and loss_saved(calls, :bolder) > 0 { return :too_timid }
+  if overconfident > timid and loss_saved(calls, :hedge) > 0 { return :too_sure }
+  :hit_and_miss
+}
+
+// The same calls count, whoever the new numbers would have persuaded.
+fn loss_saved(calls: [Call], lean: Lean) -> Int {
+  claim result == expected_gain(calls, lean)
+
+  calls.sum(call => if call.was_seen {
+    expected_loss(call.odds, call.said) - expected_loss(call.odds, call.said.leaned(lean))
+  } else {
+    0
+  })
 }
 
 spec fn marked(calls: [Call], mark: Mark) -> Int { calls.count(call => call.mark() == mark) }

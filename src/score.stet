@@ -31,6 +31,16 @@ pub spec fn expected_score(belief: Chances, published: Chances) -> Int {
     + belief.percent(:wild) * points(published, :wild).units
 }
 
+// How much less than `belief` itself these numbers can expect to score, in the same units.
+pub fn expected_loss(belief: Chances, published: Chances) -> Int {
+  claim result == expected_score(belief, belief) - expected_score(belief, published)
+
+  100 * Surf.all.sum(size => {
+    gap = belief.percent(size) - published.percent(size)
+    gap * gap
+  })
+}
+
 // Anyone who publishes something other than what they believe can expect to score less.
 pub proof fn honesty_scores_best(belief: Chances, published: Chances) {
   require published != belief

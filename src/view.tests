@@ -426,7 +426,8 @@ test "the coastline and the calls page give the verdict that the marks call for"
     ("0730", 7, ["4", "1", "2"], "well read"),
     ("0730", 8, ["4", "1", "3"], "too sure"),
     ("0640", 8, ["4", "2", "2"], "hit and miss"),
-    ("0550", 7, ["3", "3", "1"], "too timid"),
+    ("2422", 28, ["3", "15", "10"], "too timid"),
+    ("0550", 7, ["3", "3", "1"], "hit and miss"),  // This row can't be bolder.
     ("0550", 6, ["2", "3", "1"], "barely seen"),
   )
 

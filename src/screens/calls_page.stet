@@ -16,7 +16,8 @@ pub fn draw(edit page: Frame, judged: Review, chosen: Beach, day: Size) {
     row = 3 + 2 * at
     calls = judged.calls_at(beach)
     page.put(2, row, beach.title, bold)
-    page.put(3, row + 1, verdict_label(verdict(calls)), verdict_style(verdict(calls)))
+    judgement = verdict(calls)
+    page.put(3, row + 1, verdict_label(judgement), verdict_style(judgement))
     for index, call in calls {
       style = Style { ..mark_style(call.mark()), reverse: beach == chosen and index == day }
       page.put(day_column(index), row, mark_symbol(call.mark()), style)

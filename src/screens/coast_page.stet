@@ -101,7 +101,8 @@ pub fn draw(edit page: Frame, judged: Review) {
     calls = judged.calls_at(beach)
     visits = calls.count(call => call.was_seen)
     centered(edit page, middle, 18, visits.with_noun("visit", "visits"), faint)
-    centered(edit page, middle, 19, verdict_label(verdict(calls)), verdict_style(verdict(calls)))
+    judgement = verdict(calls)
+    centered(edit page, middle, 19, verdict_label(judgement), verdict_style(judgement))
   }
 
   page.put(
