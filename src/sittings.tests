@@ -238,3 +238,22 @@ test "copies that start together can't both publish a day" with scenarios {
     expect_first_day_stands(titles)
   })
 }
+
+test "Option-Left and Alt-Enter leave the table alone, and Esc still closes the notebook"
+    with scenarios {
+  at_home(() => {
+    game = start("--seed 7")
+    press(game, " 0640\x1b[A", "▸ Cape Drongo")
+    wait(1s)
+    morning = screen(game)
+    expect morning.words().list().join(" ").contains("Cape Drongo 0% 60% 40% 0%")
+    for key in ["b", "H", "\r"] {
+      game.type_text("\x1b{key}")
+      wait(1s)
+      expect screen(game) == morning
+    }
+
+    press(game, "n", "Notebook")
+    press(game, "\x1b", morning)
+  })
+}
