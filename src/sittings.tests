@@ -9,6 +9,7 @@ import server/scenarios {
 import ./career { Career }
 import ./career_folder { file_of }
 import ./main
+import ./record { sample_career }
 
 const folder = "/home/kim/.local/state/call-the-surf"
 const file = "{folder}/career"
@@ -255,5 +256,35 @@ test "Option-Left and Alt-Enter leave the table alone, and Esc still closes the 
 
     press(game, "n", "Notebook")
     press(game, "\x1b", morning)
+  })
+}
+
+test "on every page, a character or Enter does nothing if it's pressed with Alt" with scenarios {
+  // Nobody goes out on this evening, so it has no waves that move.
+  (keys, heading) = each(
+    (" N?", "How to play"),
+    (" N0640\x1b[A", "Morning of day 1 "),
+    (" Nn", "Notebook"),
+    (" NG", "Give up this season?"),
+    (" N0640q", "Quit?"),
+    (" N\r", "Evening of day 1 "),
+    (" ", "The coastline"),
+    ("  ", "Your calls"),
+    ("   ", "Your season"),
+    (" c", "Your career"),
+    (" c\r", "The coastline"),
+  )
+
+  at_home(() => {
+    write_file(file, file_of(sample_career(1)))
+    game = start()
+    press(game, keys, heading)
+    wait(1s)
+    before = (screen(game), disk())
+    for key in List.filled_by(95, at => Char(u8(32 + at))) + ['\r', 'é'] {
+      game.type_text("\x1b{key}")
+      wait(200ms)
+      expect (screen(game), disk()) == before and game.exit_code() is none
+    }
   })
 }
