@@ -30,6 +30,7 @@ None.
 - Every coast has a beach for each swell direction, each tide and each wind.
 - Each morning's table starts at 25% everywhere, which persuades nobody.
 - When a chance is set, those that haven't been typed in that row make up the difference first, and then the one typed longest ago.
+- A key that's pressed with Alt or Option does nothing, on any page. Esc with another key less than 50 ms behind it counts as that, since terminals send the same bytes.
 - Backspace goes back a cell, from a beach's first to the last of the beach above. It changes no chance.
 - `h` shrinks each chance's distance from 25 by a fifth at the cursor's beach, and `b` grows it by a quarter. `H` and `B` do so at all six. They work only on a morning with no question open, leave the cursor where it is, and don't count as typing a chance.
 - If `b` would take a chance below 0, that chance stops at 0, and the others share the difference equally. That can move a second favourite toward 25, or past it: 0/60/40/0 becomes 0/63/37/0, and Davo stays home.

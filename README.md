@@ -20,6 +20,8 @@ Your notebook is below the table. `SE ×1.5(4)` means that in four reports with 
 
 `G` gives up a season. It publishes even tables for today and every day that's left, and opens the reveal.
 
+A key that's pressed with Alt or Option does nothing. An arrow is sent as Esc and two characters, and if those arrive far apart, as they may on a poor connection, the game can't tell them from typed keys. Down ends in `B`, so it can then make the table bolder.
+
 ## Your career
 Each forecast is saved before you see its reports, so stop whenever you like. The next start opens on your last evening. A table that you haven't published isn't kept. `c`, on a morning or the reveal, lists your finished seasons, and Enter there opens one's reveal again.
 

@@ -62,7 +62,8 @@ test "a career that has published nothing opens on the help page, with the same 
     press(second, "", "How to play")
     press(second, " ", morning)
     press(second, "c", "No season is finished")
-    press(second, "\x1b1441q", "This morning's table won't be saved.")
+    press(second, "\x1b", morning)
+    press(second, "1441q", "This morning's table won't be saved.")
   })
 }
 
@@ -199,26 +200,29 @@ test "swapping the folder doesn't let two copies publish the same day" with scen
   })
 }
 
-// Starts a copy, types the keys, and returns its title bar once it has an outcome.
-fn sitting(keys: Str) -> Text {
-  game = start()
+fn type_until(game: HostProcess, keys: Str, outcomes: [Str]) {
   game.type_text(keys)
   _ = becomes_true(1m, () => {
-    game.exit_code() is not none
-      or ["Evening", "Couldn't save"].any(text => screen(game).contains(text))
+    game.exit_code() is not none or outcomes.any(text => screen(game).contains(text))
   })
+}
 
+// Starts a copy, presses Esc and then the keys, and returns its title bar once it has an outcome.
+fn sitting(keys: Str) -> Text {
+  game = start()
+  type_until(game, "\x1b", ["Morning", "Evening"])
+  type_until(game, keys, ["Evening", "Couldn't save"])
   title = screen(game).lines().first() else ""
   kill(game)
   title.words().list().join(" ")
 }
 
 // Esc closes the help page, but doesn't leave an evening. So these publish day 1 or nothing.
-const first_days: [Str; 2] = ["\x1b0640\r", "\x1b6040\r"]
+const first_days: [Str; 2] = ["0640\r", "6040\r"]
 
 fn expect_first_day_stands(titles: [Text]) {
   power_loss()
-  evening = sitting("\x1b\r")
+  evening = sitting("\r")
   expect evening.contains("Evening of day 1 ")
   for title in titles {
     if title.contains("Evening") { expect title == evening }

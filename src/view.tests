@@ -32,7 +32,7 @@ fn Player.new(seed: u32 = 7) -> Player {
 fn Player.press(edit self, keys: Str) -> Text { @frame_after(keys).text() }
 
 fn Player.frame_after(edit self, keys: Str) -> Frame {
-  @session.send_keys(keys, uses_alt: false)
+  @session.send_keys(keys)
   edit game = @game
   @session.render((edit provider) => with ui.View = edit provider { show(edit game) })
 }
@@ -765,7 +765,8 @@ test "a season that was given up has one row, before and after a restart" {
   expect [7, 8].map(row => words_at(page, row)) == ["▸ 1 7 +64 1% Blow-in 4 of 8", ""]
   player.restart()
   expect player.press(" c") == page.text()
-  expect player.press("\x1bNc").lines()[1..] == page.text().lines()[1..]
+  _ = player.press("\x1b")
+  expect player.press("Nc").lines()[1..] == page.text().lines()[1..]
 }
 
 test "Esc returns from the career page to just where it was opened" {
@@ -819,7 +820,8 @@ test "each past season's pages are as they were first seen, but for the keys" {
       expect player.frame_after(step).runs()[..23] == pages[at].runs()[..23]
     }
 
-    _ = player.press("\x1b{down}")
+    _ = player.press("\x1b")
+    _ = player.press(down)
   }
 }
 
