@@ -87,8 +87,8 @@ test "however it's stopped, the game opens on the last evening" with scenarios {
   })
 }
 
-test "XDG_STATE_HOME comes before HOME, unless it's empty" with scenarios {
-  (state, expected) = each(("/state", "/state/call-the-surf/career"), ("", file))
+test "XDG_STATE_HOME comes before HOME, unless it's empty or relative" with scenarios {
+  (state, expected) = each(("/state", "/state/call-the-surf/career"), ("", file), ("state", file))
   scenarios.run(
     main.main,
     autostart: false,
@@ -145,11 +145,13 @@ test "the game doesn't start if its first season can't be saved" with scenarios 
   })
 }
 
-test "with no home, there's only practice" with scenarios {
-  scenarios.run(main.main, autostart: false, () => {
+test "with no home, or only relative ones, there's only practice" with scenarios {
+  settings: List<Str> = each([], ["HOME=kim"], ["HOME=kim", "XDG_STATE_HOME=state"])
+  scenarios.run(main.main, autostart: false, settings: settings, () => {
     refused = start_command("")
     expect refused.wait_for_exit(1s) == 1 and refused.stderr().contains("HOME")
     press(start("--seed 7"), "", "How to play")
+    expect disk().is_empty()
   })
 }
 
