@@ -56,6 +56,9 @@ fn play(take app: App) -> u8 {
 }
 
 fn play_career(folder: Path) -> u8 {
+  // Which career it is never depends on the folder that the game starts in.
+  proved require folder.display().starts_with("/")
+
   _lock = career_folder.lock(folder)
   play(App.resume(SavedCareer.open(folder, random_seed())))
 }
