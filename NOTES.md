@@ -22,6 +22,7 @@ None.
 16. `h` and `b` change no other beach's chances.
 17. A copy never saves over a career that was changed behind its back before the save began.
 18. No beach is "too timid" unless being bolder there would have been expected to gain points, or "too sure" unless hedging would.
+19. Which career I get never depends on the folder that I start in.
 
 ## Other rules
 - Surf is flat below 0.5 m, small below 1 m, good below 2 m, and otherwise wild.
@@ -50,7 +51,8 @@ None.
 - If the career can't be read, its folder can't be made, another copy is playing it or its first season can't be saved, the game says which, names the folder and exits with 1. It changes nothing in a career that it refuses.
 - If a save fails during play, I stay where I was, with my table and a message, until a save works. If I stop there, the next start may find that the save went through after all, and then it stands.
 - If the career on disk isn't the one that this copy last read or saved, byte for byte, or is gone, then publishing, giving up and a new season save nothing. I stay where I was, with my table and "Your career has changed on disk. Quit and start again." Saving works again once that career is back. What the copy's own save left there, though it seemed to fail, isn't a change.
-- A career's file that's empty, cut short or fails its checksum counts as unreadable, and so does one that's a link to somewhere outside the folder. With neither XDG_STATE_HOME nor HOME set, there's only practice.
+- A career's file that's empty, cut short or fails its checksum counts as unreadable, and so does one that's a link to somewhere outside the folder.
+- An XDG_STATE_HOME or HOME that's relative counts as unset, and any career that's already in such a place is left alone. With neither set, there's only practice.
 - `G` works on a morning, and not from the notebook or the help page. On `y`, today and all the days left are published as even tables in one save, and the reveal opens.
 - `c` works on a career's morning or reveal. The page opens on the newest season, and Up and Down stop at the ends of the list. A past season's reveal opens on its coastline, and `N` does nothing there.
 - A season joins the record when day 28 is published. Its share is its score as a percentage of the true odds' score, and a group's is its total over their total. Shares are shown rounded down, so -24.9% is -25%. The best season has the highest exact share, and is the earliest in a tie.

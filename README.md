@@ -25,7 +25,7 @@ A key that's pressed with Alt or Option does nothing. An arrow is sent as Esc an
 ## Your career
 Each forecast is saved before you see its reports, so stop whenever you like. The next start opens on your last evening. A table that you haven't published isn't kept. `c`, on a morning or the reveal, lists your finished seasons, and Enter there opens one's reveal again.
 
-The career is in the folder call-the-surf, under XDG_STATE_HOME or else ~/.local/state. One copy of the game can play it at a time. If it can't be read, the game says so and leaves it alone. To start afresh, move the folder away.
+The career is in the folder call-the-surf, under XDG_STATE_HOME or else ~/.local/state. A relative XDG_STATE_HOME or HOME counts as unset. One copy of the game can play it at a time. If it can't be read, the game says so and leaves it alone. To start afresh, move the folder away.
 
 If the career is replaced or removed while the game is open, the game saves nothing and says "Your career has changed on disk. Quit and start again." Put that career back, and saving works again. There are limits:
 - A change that's made during a save can still be lost.
@@ -48,6 +48,7 @@ Someone who reads or restores that folder by hand can cheat. It holds the seed o
 - **Giving up.** It leaves the days already published alone, makes all the rest even tables, and opens the reveal.
 - **Saving.** In a career, a forecast or a next season counts only once its save has succeeded, and the season in play has just the forecasts that counted. If a save fails, you stay where you were. Nothing that you do in the game takes back or changes a forecast, or deals a seed that the career has had. What's saved reads back the same, and practice never saves. It's only tested that the very first season is saved, that a save outlasts a kill or a power cut, that the next start finds it, that a damaged career is left alone, and that a second copy is kept out.
 - **Saving over.** A copy only asks to replace a file that it has just read and found to be its own: the one that it opened or last saved, or one that it has tried to save since. A first season is only saved where there was no file. The game has no other way to write one. It's only tested that a try which didn't go through isn't counted as its own, that saving works whenever the career is its own, and that the message is shown.
+- **The career's folder.** Its path is always absolute. Which variable it comes from is only tested.
 - **Sittings.** A season that's carried on has the same habits, waves and reports as one that was given the same forecasts in one sitting. It opens on an evening if it has had one. That the screens are the same is only tested.
 - **The record.** It lists each season that has had 28 days once, in order, with its own seed, and nothing that you do in the game changes or removes a season's seed or forecasts. A share is rounded down, and the best season has the highest exact share and is the earliest in a tie. The seasons are split into the latest five and the rest. Each row's score, rank and counts, the true odds' score that its share is measured against, the groups' totals and the pages that Enter opens are only tested.
 
@@ -63,4 +64,5 @@ Besides the jobs named above: the notebook, ranks and all of the keys and screen
 - A simulated player checks that learning from the notebook pays, and test/run.stet plays a whole season of the built program.
 - Copies of the real program run on a simulated machine, with kills, power cuts and a failing disk, and a day that was seen has to stand.
 - test/long_career.stet plays 500 seasons of the built program, and then has it start within a second.
+- test/working_folders.stet starts the built program in two folders, and has it find the same career.
 - slow/true_odds.stet checks that the true odds score more than 0 with every seed that a career can draw, since a share divides by that.

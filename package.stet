@@ -4,7 +4,7 @@ stet 55 sha384:26ddffcae810c9e652173bd82c143449b901fbec22662ef3d37be99e9c436ea6b
 limits src/main.stet
   may run nothing
   may edit $XDG_STATE_HOME/call-the-surf, $HOME/.local/state/call-the-surf
-  only src/career_folder may use files
+  only src/career_folder, test/game, test/working_folders may use files
   only src/main may use src/career_folder.SavedCareer.open
   only src/app may use src/career_folder.SavedCareer.publish, src/career_folder.SavedCareer.begin_season
 

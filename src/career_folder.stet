@@ -31,10 +31,14 @@ pub type SavedCareer {
 }
   claim every method { carries_on((old @career).value, @career.value) }
 
-// Returns none if neither variable is set.
+// Returns none if neither variable is set to an absolute path.
 pub fn find() -> Path? {
-  settings.path("XDG_STATE_HOME/call-the-surf")
-    else settings.path("HOME/.local/state/call-the-surf")
+  if_absolute(settings.path("XDG_STATE_HOME/call-the-surf"))
+    else if_absolute(settings.path("HOME/.local/state/call-the-surf"))
+}
+
+fn if_absolute(take folder: Path?) -> Path? {
+  if folder is some(path) and path.display().starts_with("/") { folder } else { none }
 }
 
 // Makes the folder if it's missing, and keeps other copies out until the lock is dropped. Locking

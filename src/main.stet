@@ -67,8 +67,10 @@ fn main() -> u8 {
   options = cli.read<Options>("surf") catch e { return cli.report(e) }
   if options.seed is some(seed) { return play(App.new(seed)) }
 
-  folder = career_folder.find()
-    else return io.report(1, "surf: can't make the career's folder: set HOME or XDG_STATE_HOME")
+  folder = career_folder.find() else return io.report(
+    1,
+    "surf: can't make the career's folder: set HOME or XDG_STATE_HOME to an absolute path",
+  )
   play_career(folder) catch refusal {
     io.print_error("surf: {folder.display()}: {refusal.explanation()}")
     1

@@ -1,5 +1,6 @@
-// Runs the built program, PROGRAM, on a terminal of its own, with a career in the working folder.
+// Runs the built program, PROGRAM, on a terminal of its own, with the script's folder as its home.
 import exec
+import io
 import settings
 import tasks
 import extra/tui
@@ -7,20 +8,25 @@ import extra/tui
 // `screen` is a terminal emulator.
 pub type Game { child: exec.Child, screen: tui.Pane }
 
-pub fn Game.start() -> Game {
+// XDG_STATE_HOME is relative, so the game should ignore it.
+pub fn Game.start(working_folder: Path = ".", columns: Size = 80) -> Game {
   program = settings.program("PROGRAM") else panic("PROGRAM isn't set")
   options = exec.Start {
     input: :terminal,
     output: :terminal,
     error: :terminal,
     rows: 24,
-    columns: 80,
-    settings: [exec.EnvVar { name: "XDG_STATE_HOME", value: "state" }],
+    columns,
+    folder: working_folder,
+    settings: [
+      exec.EnvVar { name: "XDG_STATE_HOME", value: "state" },
+      exec.any_env("HOME", io.real_path(".")),
+    ],
     input_permit: exec.any_input(),
   }
 
   :started(child) = exec.start(program, options) else panic("it didn't start")
-  Game { child, screen: tui.Pane.new(80, 24, 0) }
+  Game { child, screen: tui.Pane.new(columns, 24, 0) }
 }
 
 // Types the keys, and plays the program's output until the screen shows `text`.

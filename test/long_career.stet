@@ -12,7 +12,7 @@ fn main() {
 
   first.press("0640\r", "Evening of day 1 ")
 
-  var refused = Game.start()
+  var refused = Game.start(columns: 500)  // So that the folder's name doesn't wrap.
   refused.press("", "state/call-the-surf: the career is in use")
   if not refused.exits_with("", 1) { panic("a second copy didn't exit with 1") }
   first.kill()
