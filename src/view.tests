@@ -951,3 +951,11 @@ test "a past season's reveal has the same verdicts, and its row is as it was" {
   expect words_at(player.frame_after("\r"), 19).starts_with("hit and miss ")
   expect words_at(player.frame_after(" "), 4) == "hit and miss"
 }
+
+test "the summary doesn't deny a chance that was given where nobody went" {
+  var player = Player.new()
+  page = player.frame_after("1441\r Gy  ")
+  expect [12, 16, 18].map(row => words_at(page, row))
+    == ["15-34%", "55-74%", "75-100%"].map(band => "{band} not said at a visited beach")
+  expect [11, 15].map(row => words_at(page, row, 0, 14)) == ["2 times", "2 times"]
+}
