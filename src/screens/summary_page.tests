@@ -1,6 +1,7 @@
 import ../chances { Chances }
-import ../helpers { row }
+import ../helpers { Cuts, cut_row, row }
 import ../review { Manner, play, review_of_one_beach }
+import ../surf { Surf }
 import ./reading { drawn, words_at }
 
 test "the summary ranks the score against the true odds' score" {
@@ -56,4 +57,21 @@ test "the bands run from the lowest chances to the highest, each with its own co
   ]
   expect List.filled_by(5, at => words_at(page, 11 + 2 * at, 0, 14))
     == ["56 times", "28 times", "", "", "28 times"]
+}
+
+test "each band speaks only of the chances at visited beaches" (seed: u32, cuts: [Cuts; 6]) {
+  (played, judged) = play(seed, (_, beach) => cut_row(cuts[Int(beach)]))
+  page = drawn((edit blank) => draw(edit blank, judged, 0, seed))
+  visited = Beach.all.filter(beach => played.evenings[0].report(beach) is not none)
+  said = visited.flat_map(beach => Surf.all.map(size => cut_row(cuts[Int(beach)]).percent(size)))
+  for at, (low, high) in [(0, 14), (15, 34), (35, 54), (55, 74), (75, 100)] {
+    within = said.filter(percent => low <= percent <= high)
+    shown = (words_at(page, 10 + 2 * at, 14, 66), words_at(page, 11 + 2 * at, 0, 14))
+    if within.is_empty() {
+      expect shown == ("not said at a visited beach", "")
+    } else {
+      expect shown.0.starts_with("you said {within.sum() / within.size}%")
+      expect shown.1 == "{28 * within.size} times"
+    }
+  }
 }
