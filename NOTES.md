@@ -43,7 +43,7 @@ None.
 - A call is overconfident if the sizes that it backed most were given at least 25 points more than their true odds. Only a size above 25% counts as backed, and sizes that were backed equally count together. Otherwise it's sound, unless some size is at least 25 points from its true odds, either way. Then it's timid if it was less sure than the true odds, and overconfident if not. Of two rows, the surer has the higher top chance, or in a tie the higher next one.
 - A beach with no visits is "never looked", and one with fewer than seven is "barely seen". From seven on, it's "well read" if more than half of its visited calls were sound. Otherwise its verdict is the commoner fault, "too timid" or "too sure", or "hit and miss" if they're equally common.
 - A beach keeps "too timid" only if one press of `b` on each of its visited calls would have raised the points that the true odds expect from those calls in total, and "too sure" only if `h` would have. Otherwise it's "hit and miss". The same calls count, whoever the new numbers would have persuaded, and a tie isn't a gain. Past seasons' reveals follow this too, since a verdict isn't part of rule 13's record.
-- The summary's percentages are rounded down. It ends with the same advice after every season: "If high chances came true more often than you said, be bolder. If less, hedge."
+- The summary's percentages are rounded down, and a band with no chance at a visited beach reads "not said at a visited beach". It ends with the same advice after every season: "If high chances came true more often than you said, be bolder. If less, hedge."
 - The notebook page explains the dot, the ×1.5 and the bracket in the morning's `•SE ×1.5(4)`, and fits 80 by 24 with 28 reports.
 - Rank goes by the share of what publishing the true odds would have scored, with steps at 10%, 25%, 40% and 55%.
 - In practice, a new season takes the next seed. In a career, it takes a random one below a million that the career hasn't had.

@@ -31,7 +31,9 @@ pub fn draw(edit page: Frame, judged: Review, points: Points, seed: u32) {
 
 fn draw_band(edit page: Frame, row: Int, band: Band) {
   page.put(2, row, "{band.low}-{band.high}%", bold)
-  if band.count == 0 { return page.put(14, row, "you never said this", faint) }
+  if band.count == 0 {
+    return page.put(14, row, "not said at a visited beach", faint)
+  }
 
   page.put(2, row + 1, band.count.with_noun("time", "times"), faint)
   draw_percent(edit page, row, "you said", band.said / band.count, "▒")

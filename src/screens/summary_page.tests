@@ -51,8 +51,8 @@ test "the bands run from the lowest chances to the highest, each with its own co
   expect List.filled_by(5, at => words_at(page, 10 + 2 * at, 0, 80)) == [
     "0-14% you said 2% ▒",
     "15-34% you said 20% {"▒".repeat(10)}",
-    "35-54% you never said this",
-    "55-74% you never said this",
+    "35-54% not said at a visited beach",
+    "55-74% not said at a visited beach",
     "75-100% you said 75% {"▒".repeat(37)}",
   ]
   expect List.filled_by(5, at => words_at(page, 11 + 2 * at, 0, 14))
