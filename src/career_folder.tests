@@ -76,6 +76,22 @@ test "a save that failed doesn't excuse another copy's save of the same table" {
   expect reopened().career == second.career
 }
 
+test "a save that seemed to fail stands if a swapped folder has let another copy see it" {
+  var first = saved(Career.new(7))
+  with_fault(:unsynced, () => first.publish([Forecast.even()]) catch _ {})
+  io.rename("state", "elsewhere")
+  io.make_folders("state")
+  io.copy_file("elsewhere/career", "state/career")
+  seen = reopened().career
+  expect first.publish([at_drongo(row(0, 60, 40, 0))]) fails io.Error { reason: :changed, .. }
+  expect reopened().career == seen
+
+  first.publish([Forecast.even()])
+  expect first.career == seen
+  first.publish([Forecast.even()])
+  expect reopened().career == first.career
+}
+
 test "a career counts as changed if its folder is gone, or something else is in its place" {
   var kept = saved(Career.new(7))
   io.rename("state", "elsewhere")
