@@ -50,7 +50,7 @@ None.
 - A career season is saved when it begins, and each forecast before its evening is shown. A start opens on the evening of the season's last published day, even day 28, or on the help page if there's none.
 - If the career can't be read, its folder can't be made, another copy is playing it or its first season can't be saved, the game says which, names the folder and exits with 1. It changes nothing in a career that it refuses.
 - If a save fails during play, I stay where I was, with my table and a message, until a save works. If I stop there, the next start may find that the save went through after all, and then it stands.
-- If the career on disk isn't the one that this copy last read or saved, byte for byte, or is gone, then publishing, giving up and a new season save nothing. I stay where I was, with my table and "Your career has changed on disk. Quit and start again." Saving works again once that career is back. What the copy's own save left there, though it seemed to fail, isn't a change.
+- If the career on disk isn't the one that this copy last read or saved, byte for byte, or is gone, then publishing, giving up and a new season save nothing. I stay where I was, with my table and "Your career has changed on disk. Quit and start again." Saving works again once that career is back. What the copy's own save left there, though it seemed to fail, isn't a change. But in a folder that has been swapped, another copy may have shown that save's reports, so by rule 11 it can only be saved again as it is.
 - A career's file that's empty, cut short or fails its checksum counts as unreadable, and so does one that's a link to somewhere outside the folder.
 - An XDG_STATE_HOME or HOME that's relative counts as unset, and any career that's already in such a place is left alone. With neither set, there's only practice.
 - `G` works on a morning, and not from the notebook or the help page. On `y`, today and all the days left are published as even tables in one save, and the reveal opens.

@@ -4,6 +4,7 @@ import crc
 import file_changes { Snapshot }
 import io
 import settings
+import system { Stat }
 import ./career { Career, carries_on }
 import ./forecast { Forecast }
 
@@ -24,10 +25,13 @@ pub fn Refusal.explanation(self) -> Text {
 // copies its state at every key.
 pub type SavedCareer {
   folder: Path,
+  // Tells the folder that was locked from one that's later put in its place.
+  locked: Stat?,
   pub readonly career: Frozen<Career>,
-  // The only files that this copy may save over: the one that it last read or saved, and any that
-  // it has left there since, in a save that seemed to fail.
-  own_files: List<Frozen<List<u8>>>,
+  // The file as this copy last read or saved it.
+  last_file: Frozen<List<u8>>,
+  // What this copy may have left there since, in saves that seemed to fail.
+  unconfirmed: List<Frozen<List<u8>>> = [],
 }
   claim every method { carries_on((old @career).value, @career.value) }
 
@@ -54,9 +58,10 @@ pub fn lock(folder: Path) -> io.Lock {
 pub fn SavedCareer.open(folder: Path, first_seed: u32) -> SavedCareer {
   claim before Snapshot.replace_if_unchanged(seen, _, _, _) { seen.bytes is none }
   claim if succeeds {
-    result.own_files.size == 1 and decode(result.own_files[0].value) == result.career.value
+    result.unconfirmed.is_empty() and decode(result.last_file.value) == result.career.value
   }
 
+  locked = io.stat(folder) catch e { fail Refusal.unreadable(e) }
   found = file_changes.snapshot("{folder}/career") catch e { fail Refusal.unreadable(e) }
   if found.bytes is some(contents) {
     career = decode(contents) else fail Refusal.damaged
@@ -64,13 +69,13 @@ pub fn SavedCareer.open(folder: Path, first_seed: u32) -> SavedCareer {
     // The last copy may have stopped before its save was durable. If that day were shown now, a
     // power cut could still take it back.
     io.sync(folder) catch e { fail Refusal.unsaved(e) }
-    return SavedCareer { folder, career: Frozen.of(career), own_files: [Frozen.of(contents)] }
+    return SavedCareer { folder, locked, career: Frozen.of(career), last_file: Frozen.of(contents) }
   }
 
   career = Career.new(first_seed)
   contents = encode(career)
   found.replace_if_unchanged("{folder}/career", contents) catch e { fail Refusal.unsaved(e) }
-  SavedCareer { folder, career: Frozen.of(career), own_files: [Frozen.of(contents)] }
+  SavedCareer { folder, locked, career: Frozen.of(career), last_file: Frozen.of(contents) }
 }
 
 pub fn SavedCareer.publish(edit self, forecasts: [Forecast]) {
@@ -105,37 +110,49 @@ pub fn SavedCareer.begin_season(edit self, seed: u32) {
 fn SavedCareer.change_to(edit self, take next: Career) {
   proved require carries_on(@career.value, next)
   claim before Snapshot.replace_if_unchanged(seen, _, _, _) {
-    seen.bytes is some(held) and any own in old @own_files { own.value == held }
+    seen.bytes is some(held)
+      and (held == (old @last_file).value or any tried in old @unconfirmed { tried.value == held })
   }
 
   claim if succeeds {
-    @own_files.size == 1 and @own_files[0].value == encode(@career.value)
+    @last_file.value == encode(@career.value) and @unconfirmed.is_empty()
+  } else {
+    @last_file == old @last_file and every tried in @unconfirmed {
+      (old @unconfirmed).has(tried) or tried.value == encode(old next)
+    }
   }
-
-  claim every own in @own_files { (old @own_files).has(own) or own.value == encode(old next) }
 
   file: Path = "{@folder}/career"
   found = file_changes.snapshot(file) catch e {
     fail if e.reason is :not_folder | :is_folder | :not_file { io.error(file, :changed) } else { e }
   }
 
-  if not @owns(found) { fail io.error(file, :changed) }
-
   contents = encode(next)
+  if not @may_replace(found, contents) { fail io.error(file, :changed) }
+
   found.replace_if_unchanged(file, contents) catch e {
     if e.reason is not :changed and may_hold(file, contents) {
-      @own_files.push_unique(Frozen.of(contents))
+      @unconfirmed.push_unique(Frozen.of(contents))
     }
 
     fail e
   }
 
   @career = Frozen.of(next)
-  @own_files = [Frozen.of(contents)]
+  @last_file = Frozen.of(contents)
+  @unconfirmed.clear()
 }
 
-fn SavedCareer.owns(self, found: Snapshot) -> Bool {
-  found.bytes is some(contents) and @own_files.any(own => own.value == contents)
+fn SavedCareer.may_replace(self, found: Snapshot, contents: [u8]) -> Bool {
+  held = found.bytes else return false
+  if held == @last_file.value { return true }
+
+  // Without the lock, another copy may have shown the reports for a save that seemed to fail.
+  @unconfirmed.any(tried => tried.value == held) and (held == contents or @has_lock())
+}
+
+fn SavedCareer.has_lock(self) -> Bool {
+  @locked is some(locked) and io.stat(@folder) is some(now) and now.is_same_file(locked)
 }
 
 // Says whether a save that failed may have gone through. If it plainly didn't, the same bytes can
