@@ -134,6 +134,7 @@ pub fn App.advance(edit self) {
     :evening => @stage = if Review.of(@season) is some(judged) { :over(judged) } else { :morning }
     :over(_) => if edit @saved is some(kept) {
       kept.begin_season(fresh_seed(kept.career.value))
+      prove kept.career.current.seed != @seed
       self = App.resume(kept)
     } else {
       self = App.new(@seed +% 1)
