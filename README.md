@@ -46,7 +46,7 @@ Someone who reads or restores that folder by hand can cheat. It holds the seed o
 - **Verdicts.** A beach is "never looked" exactly when none of its calls was visited, and "barely seen" when one to six were. From seven on, it's "well read" exactly when more than half of them were sound. Otherwise it's "too timid" exactly when that's the commoner fault and one press of `b` on each visited call would have raised the total score that the true odds expect from them, and "too sure" likewise with `h`. The rest are "hit and miss". At a beach that's "well read", most visited calls were fewer than 25 points from the true odds on every size. That each verdict is shown in those words, at its own beach, is only tested.
 - **Giving up.** It leaves the days already published alone, makes all the rest even tables, and opens the reveal.
 - **Saving.** In a career, a forecast or a next season counts only once its save has succeeded, and the season in play has just the forecasts that counted. If a save fails, you stay where you were. Nothing that you do in the game takes back or changes a forecast, or deals a seed that the career has had. What's saved reads back the same, and practice never saves. It's only tested that the very first season is saved, that a save outlasts a kill or a power cut, that the next start finds it, that a damaged career is left alone, and that a second copy is kept out.
-- **Saving over.** A copy only asks to replace a file that it has just read and found to be its own: the one that it opened or last saved, or one that it has tried to save since. A first season is only saved where there was no file. The game has no other way to write one. It's only tested that a try isn't counted as its own if it plainly didn't go through, or if another copy could have seen it, that saving works whenever the career is its own, and that the message is shown.
+- **Saving over.** Every save is made on condition that the file still holds the copy's own career: the one that it opened or last saved, or one that it has tried to save since. For the first season, the condition is that there's no file. The game has no other way to write one. Stet's library checks the condition, which these proofs don't cover. It's only tested that a try isn't counted as its own if it plainly didn't go through, or if another copy could have seen it, that saving works whenever the career is its own, and that the message is shown.
 - **The career's folder.** Its path is always absolute. Which variable it comes from is only tested.
 - **Sittings.** A season that's carried on has the same habits, waves and reports as one that was given the same forecasts in one sitting. It opens on an evening if it has had one. That the screens are the same is only tested.
 - **The record.** It lists each season that has had 28 days once, in order, with its own seed, and nothing that you do in the game changes or removes a season's seed or forecasts. A share is rounded down, and the best season has the highest exact share and is the earliest in a tie. The seasons are split into the latest five and the rest. Each row's score, rank and counts, the true odds' score that its share is measured against, the groups' totals and the pages that Enter opens are only tested.

@@ -16,7 +16,8 @@ data Options is cli.Cli {
   seed: u32?,  // practise on this season, and leave the career alone
 }
 
-// A file is only ever written by a call that first checks what it holds.
+// A file is only ever written by a call that first checks what it holds, and only from the two
+// functions whose claims say what that may be.
 claim never uses files except [
   files.read,
   io.make_folders,
@@ -24,6 +25,8 @@ claim never uses files except [
   io.sync,
   Snapshot.replace_if_unchanged,
 ]
+
+claim never uses Snapshot.replace_if_unchanged except [SavedCareer.open, SavedCareer.change_to]
 
 // How long the program has to finish after a signal such as SIGTERM.
 const time_to_stop = 5s
