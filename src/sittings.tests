@@ -212,7 +212,7 @@ fn type_until(game: HostProcess, keys: Str, outcomes: [Str]) {
 // Starts a copy, presses Esc and then the keys, and returns its title bar once it has an outcome.
 fn sitting(keys: Str) -> Text {
   game = start()
-  type_until(game, "\x1b", ["Morning", "Evening"])
+  type_until(game, "\x1b", ["Morning of day", "Evening"])
   type_until(game, keys, ["Evening", "Couldn't save"])
   title = screen(game).lines().first() else ""
   kill(game)
