@@ -1,19 +1,12 @@
 import ./chances { Chances }
-import ./helpers { Cuts, cut_forecast, row }
-
-// A table with this row at Cape Drongo, and the rest even.
-pub fn at_drongo(chances: Chances) -> Forecast {
-  var forecast = Forecast.even()
-  forecast.at(:drongo) = chances
-  forecast
-}
+import ./helpers { Cuts, cut_forecast, only_at, row }
 
 // A career of finished seasons, each with its seed and the row that Cape Drongo had every day.
 pub fn career_of(seasons: [(u32, Chances)]) -> Career {
   var career = Career.new(seasons[0].0)
   for at, (seed, chances) in seasons {
     if at > 0 { career.begin_season(seed) }
-    career.publish(List.filled(day_count, at_drongo(chances)))
+    career.publish(List.filled(day_count, only_at(:drongo, chances)))
   }
 
   career

@@ -1,7 +1,7 @@
 import codec
 import system { FakeDisk, FakeEnv }
-import ./career { at_drongo, with_current_seed }
-import ./helpers { Cuts, cut_forecast, row }
+import ./career { with_current_seed }
+import ./helpers { Cuts, cut_forecast, only_at, row }
 
 with Fs, Disk, FileInfo, FileControl = FakeDisk.new(), Env = FakeEnv.new()
 
@@ -62,7 +62,7 @@ test "a save that fails may have gone through, and the next one still works" {
   expect kept.career.value == Career.new(7)
   expect reopened().career.current.forecasts == [Forecast.even()]
 
-  next = each(Forecast.even(), at_drongo(row(0, 60, 40, 0)))
+  next = each(Forecast.even(), only_at(:drongo, row(0, 60, 40, 0)))
   kept.publish([next])
   Disk.restart(each(0..9))
   expect reopened().career.current.forecasts == [next]
@@ -72,7 +72,11 @@ test "a save that failed doesn't excuse another copy's save of the same table" {
   var first = saved(Career.new(7)), second = reopened()
   with_fault(:full, () => first.publish([Forecast.even()]) catch _ {})
   second.publish([Forecast.even()])
-  expect first.publish([at_drongo(row(0, 60, 40, 0))]) fails io.Error { reason: :changed, .. }
+  expect first.publish([only_at(:drongo, row(0, 60, 40, 0))]) fails io.Error {
+    reason: :changed,
+    ..,
+  }
+
   expect reopened().career == second.career
 }
 
@@ -83,7 +87,11 @@ test "a save that seemed to fail stands if a swapped folder has let another copy
   io.make_folders("state")
   io.copy_file("elsewhere/career", "state/career")
   seen = reopened().career
-  expect first.publish([at_drongo(row(0, 60, 40, 0))]) fails io.Error { reason: :changed, .. }
+  expect first.publish([only_at(:drongo, row(0, 60, 40, 0))]) fails io.Error {
+    reason: :changed,
+    ..,
+  }
+
   expect reopened().career == seen
 
   first.publish([Forecast.even()])
@@ -116,7 +124,7 @@ test "whichever calls fail, a copy never takes its own save for a change" {
   if calls == 59 { expect Fs.failing_calls.size > 0 and Fs.failing_calls[0] > 0 }
 
   Fs.failing_calls = []
-  kept.publish([at_drongo(row(0, 60, 40, 0))])
+  kept.publish([only_at(:drongo, row(0, 60, 40, 0))])
   expect reopened().career == kept.career
 }
 
@@ -142,7 +150,7 @@ test "a career that can't be read is refused, and isn't replaced" {
 
 test "a file that's cut short, or has any one byte changed, is refused and left alone" {
   var career = Career.new(7)
-  career.publish([at_drongo(row(0, 60, 40, 0))])
+  career.publish([only_at(:drongo, row(0, 60, 40, 0))])
   whole = encode(career)
   io.make_folders("state")
   for at in 0..whole.size {
@@ -158,7 +166,7 @@ test "a file that's cut short, or has any one byte changed, is refused and left 
 
 test "a file from the first version that saved careers still opens" {
   var career = Career.new(7)
-  career.publish([at_drongo(row(0, 60, 40, 0))])
+  career.publish([only_at(:drongo, row(0, 60, 40, 0))])
   file = "5d799fae82bf62eaa082050ee9eca101af99a6010f2f44003c2800"
     + "441919191944191919194419191919441919191944191919190760"
   expect decode(codec.from_hex(file) else panic("that's hex")) == career

@@ -1,9 +1,17 @@
 // Shorthand that several modules' tests use.
 import ./chances { Chances, Percent }
+import ./coast { Beach }
 import ./forecast { Forecast }
 
 pub fn row(flat: Percent, small: Percent, good: Percent, wild: Percent) -> Chances {
   Chances.from([flat, small, good, wild]) else panic("a test's row doesn't add up to 100")
+}
+
+// A table with this row at one beach, and the rest even.
+pub fn only_at(beach: Beach, chances: Chances) -> Forecast {
+  var forecast = Forecast.even()
+  forecast.at(beach) = chances
+  forecast
 }
 
 // Three cuts divide 100 into a row, so generated cuts can give any row at all.

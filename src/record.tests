@@ -1,5 +1,5 @@
-import ./career { at_drongo, career_of }
-import ./helpers { row }
+import ./career { career_of }
+import ./helpers { only_at, row }
 
 // Seed 7 with 0064 at Cape Drongo every day, and then the next seeds with 1441.
 pub fn sample_career(seasons: Size) -> Career {
@@ -32,9 +32,9 @@ test "each finished season has its score, share and sound calls" {
 
 test "a season joins the record on its last day, and only once" {
   var career = Career.new(7)
-  career.publish(List.filled(27, at_drongo(row(0, 0, 60, 40))))
+  career.publish(List.filled(27, only_at(:drongo, row(0, 0, 60, 40))))
   expect outcomes_of(career) == []
-  career.publish([at_drongo(row(0, 0, 60, 40))])
+  career.publish([only_at(:drongo, row(0, 0, 60, 40))])
   record = outcomes_of(career)
   expect record.size == 1
   career.begin_season(8)

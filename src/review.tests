@@ -1,4 +1,4 @@
-import ./helpers { Cuts, cut_row, row }
+import ./helpers { Cuts, cut_row, only_at, row }
 import ./notebook { Entry, by_likeness, entries_for }
 import ./surfers { is_visited }
 import ./weather { Buoy, Morning }
@@ -16,6 +16,11 @@ pub fn play(seed: Int, forecaster: fn(Season, Beach) -> Chances) -> (Season, Rev
 
   review = Review.of(played) else panic("the season is over")
   (played, review)
+}
+
+// Reviews a season in which one beach had this row every day, and the rest were even.
+pub fn review_of_one_row(seed: Int, chosen: Beach, chances: Chances) -> Review {
+  play(seed, (_, beach) => only_at(chosen, chances).at(beach)).1
 }
 
 pub type Manner = honest | hedging | reckless | brief
@@ -139,7 +144,7 @@ test "a remedy is tried on every visited call, whatever its mark, and on no othe
 test "a remedy's gain is in ten-thousandths of a point" {
   (seed, said, lean, gain): (Int, Chances, Lean, Int) =
     each((31, row(10, 20, 30, 40), :hedge, -9_8000), (7, row(20, 40, 20, 20), :bolder, 6_8400))
-  (_, review) = play(seed, (_, beach) => if beach is :drongo { said } else { Chances.even() })
+  review = review_of_one_row(seed, :drongo, said)
   expect loss_saved(review.calls_at(:drongo), lean) == gain
 }
 
@@ -153,8 +158,7 @@ test "playing the true odds earns the best score, with no call faulted" {
 }
 
 test "the bands count the chances at visited beaches only" {
-  (_, review) =
-    play(1, (_, beach) => if beach is :esky { row(0, 20, 80, 0) } else { Chances.even() })
+  review = review_of_one_row(1, :esky, row(0, 20, 80, 0))
   sizes = review.truth.days.map(day => size_of(day.waves[3]))
   bands = review.bands()
   expect bands.map(band => (band.count, band.said))
@@ -253,6 +257,6 @@ test "a chance on the edge of a band is counted in the right one" {
     (row(25, 0, 75, 0), [56, 28, 0, 0, 28]),
   )
 
-  (_, review) = play(1, (_, beach) => if beach is :esky { chances } else { Chances.even() })
+  review = review_of_one_row(1, :esky, chances)
   expect review.bands().map(band => Int(band.count)) == counts
 }

@@ -10,6 +10,7 @@ import ./career { Career }
 import ./career_folder { file_of }
 import ./main
 import ./record { sample_career }
+import ./screens/reading { changed_message, single_spaced }
 
 const folder = "/home/kim/.local/state/call-the-surf"
 const file = "{folder}/career"
@@ -155,16 +156,12 @@ test "with no home, or only relative ones, there's only practice" with scenarios
   })
 }
 
-const changed_message = "Your career has changed on disk. Quit and start again."
-
-fn career_on_disk() -> List<u8> { read_file_bytes(file) else panic("there's no career") }
-
 test "an open copy leaves alone a career that's put back over its own" with scenarios {
   at_home(() => {
     first = start()
     press(first, " GyNGyNGyNc", "3 seasons")
     kill(first)
-    backup = career_on_disk()
+    backup = read_file_bytes(file) else panic("there's no career")
     remove_file(file)
 
     second = start()
@@ -173,10 +170,10 @@ test "an open copy leaves alone a career that's put back over its own" with scen
     press(second, "1441\r", changed_message)
     refused = screen(second)
     expect refused.contains("Morning of day 1 ")
-    expect refused.words().list().join(" ").contains("Cape Drongo 10% 40% 40% 10%")
+    expect single_spaced(refused).contains("Cape Drongo 10% 40% 40% 10%")
     press(second, "G", "Give up this season?")
     press(second, "y", refused)
-    expect career_on_disk() == backup
+    expect read_file_bytes(file) == backup
 
     kill(second)
     press(start(), " c", "3 seasons")
@@ -216,7 +213,7 @@ fn sitting(keys: Str) -> Text {
   type_until(game, keys, ["Evening", "Couldn't save"])
   title = screen(game).lines().first() else ""
   kill(game)
-  title.words().list().join(" ")
+  single_spaced(title)
 }
 
 // Esc closes the help page, but doesn't leave an evening. So these publish day 1 or nothing.
@@ -253,7 +250,7 @@ test "Option-Left and Alt-Enter leave the table alone, and Esc still closes the 
     press(game, " 0640\x1b[A", "▸ Cape Drongo")
     wait(1s)
     morning = screen(game)
-    expect morning.words().list().join(" ").contains("Cape Drongo 0% 60% 40% 0%")
+    expect single_spaced(morning).contains("Cape Drongo 0% 60% 40% 0%")
     for key in ["b", "H", "\r"] {
       game.type_text("\x1b{key}")
       wait(1s)

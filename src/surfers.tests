@@ -1,4 +1,4 @@
-import ./helpers { Cuts, cut_forecast, row }
+import ./helpers { Cuts, cut_forecast, only_at, row }
 
 // Shaz's, Davo's, Kez's and Minh's.
 fn destinations(forecast: Forecast) -> List<Beach?> {
@@ -23,9 +23,7 @@ test "each surfer is persuaded at their own chance, and not below it" {
     (row(0, 50, 50, 0), [:shaz, :davo]),
   )
 
-  var forecast = Forecast.even()
-  forecast.at(:esky) = chances
-  expect visitors(forecast, :esky) == expected
+  expect visitors(only_at(:esky, chances), :esky) == expected
 }
 
 test "in a tie, everyone stays near home" {
@@ -45,8 +43,7 @@ test "of two equal beaches, the nearer wins, and then the western one" {
     (:minh, row(30, 35, 35, 0), :esky, :drongo),
   )
 
-  var forecast = Forecast.even()
-  forecast.at(chosen) = chances
+  var forecast = only_at(chosen, chances)
   forecast.at(passed_up) = chances
   expect surfer.destination(forecast) == chosen
 }

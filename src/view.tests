@@ -10,7 +10,7 @@ import ./chances { Chances }
 import ./coast { Beach }
 import ./helpers { row }
 import ./record { sample_career }
-import ./screens/reading { colors_of, words_at }
+import ./screens/reading { changed_message, colors_of, single_spaced, words_at }
 import ./season { Evening }
 import ./surf { Surf, metres, size_of }
 import ./weather { Direction, Tide, Wind }
@@ -24,9 +24,9 @@ const left = "\x1b[D"
 
 type Player { game: App, session: ui.Session }
 
-fn Player.new(seed: u32 = 7) -> Player {
-  Player { game: App.new(seed), session: ui.Session.new((80, 24)) }
-}
+fn Player.of(take game: App) -> Player { Player { game, session: ui.Session.new((80, 24)) } }
+
+fn Player.new(seed: u32 = 7) -> Player { Player.of(App.new(seed)) }
 
 // Returns the text on the screen after these keys.
 fn Player.press(edit self, keys: Str) -> Text { @frame_after(keys).text() }
@@ -46,7 +46,7 @@ fn screen_after(keys: Str) -> Text {
 fn line_with(screen: Str, text: Str) -> Text {
   line =
     screen.lines().first_where(each => each.contains(text)) else panic("no {text} in\n{screen}")
-  line.words().list().join(" ")
+  single_spaced(line)
 }
 
 test "the morning shows each buoy's reading, the tide and the wind" {
@@ -89,7 +89,7 @@ test "each key edits the table" {
     ("0091", "Cape Drongo 0% 0% 90% 10%"),
     ("ax", "Cape Drongo 25% 25% 25% 25%"),
   )
-  expect screen_after(keys).words().list().join(" ").contains(expected)
+  expect single_spaced(screen_after(keys)).contains(expected)
 }
 
 test "Backspace after a beach's last digit goes back to that digit" {
@@ -179,7 +179,7 @@ test "h and b change just one beach, and H and B all six" {
   cursor = each(Beach.all)
   var player = Player.new()
   _ = player.press("1441".repeat(6) + down.repeat(Int(cursor)) + right)
-  var other = Player { ..Player.new(), game: player.game }
+  var other = Player.of(player.game)
   (one, all) = (player.frame_after(key), other.frame_after(key.upper_ascii()))
   for beach in Beach.all {
     expect table_row(one, beach).starts_with(if beach == cursor { leaned } else { "10/40/40/10 " })
@@ -583,8 +583,8 @@ test "the season that's revealed is the one that was dealt before any key" {
 
 // Gives these keys to the game and to its twin, and expects the same text and colours from both.
 fn expect_no_leak(game: App, edit rng: random.Rng, presses: [Text]) {
-  var real = Player { ..Player.new(), game }
-  var twin = Player { ..Player.new(), game: twin_of(game, edit rng) }
+  var real = Player.of(game)
+  var twin = Player.of(twin_of(game, edit rng))
   for keys in presses {
     (shown, other) = (real.frame_after(keys), twin.frame_after(keys))
     expect shown.text() == other.text() and shown.runs() == other.runs()
@@ -619,8 +619,8 @@ test "no other key gives anything away either" {
     for event in player.session.active_events() {
       // These two move on to the next stage, where more is rightly shown.
       if event is :key(:enter | :char(' '), _) { continue }
-      var real = Player { ..Player.new(), game: player.game }
-      var twin = Player { ..Player.new(), game: twin_of(player.game, edit rng) }
+      var real = Player.of(player.game)
+      var twin = Player.of(twin_of(player.game, edit rng))
       real.session.send_event(event)
       twin.session.send_event(event)
       expect real.frame_after("").runs() == twin.frame_after("").runs()
@@ -632,13 +632,11 @@ test "no other key gives anything away either" {
 
 // By default, it's a new career whose first seed is 7.
 fn Player.in_career(career: Career = Career.new(7)) -> Player {
-  Player { ..Player.new(), game: App.resume(saved(career)) }
+  Player.of(App.resume(saved(career)))
 }
 
 // Forgets all that isn't on the disk.
-fn Player.restart(edit self) {
-  self = Player { ..Player.new(), game: App.resume(reopened()) }
-}
+fn Player.restart(edit self) { self = Player.of(App.resume(reopened())) }
 
 test "a restart opens on the last evening, and goes on from there" {
   var player = Player.in_career()
@@ -860,7 +858,6 @@ test "neither the career's pages nor a failed save give away the season that's b
 }
 
 const career_file = "state/career"
-const changed_message = "Your career has changed on disk. Quit and start again."
 
 test "while the career's file is away nothing is saved, and saving works once it's back" {
   (keys, step, next) = each(

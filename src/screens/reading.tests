@@ -1,6 +1,8 @@
 // Reads a page as a player would, for the pages' tests.
 import extra/tui { Color, Frame }
 
+pub const changed_message = "Your career has changed on disk. Quit and start again."
+
 pub fn drawn(draw: fn(edit Frame)) -> Frame {
   var page = Frame.new((80, 24))
   draw(edit page)
@@ -15,8 +17,10 @@ pub fn cells(page: Frame, row: Size, left: Size = 0, width: Size = 80) -> List<C
 
 // The same as text, with single spaces between its words.
 pub fn words_at(page: Frame, row: Size, left: Size = 0, width: Size = 80) -> Text {
-  cells(page, row, left, width).map(cell => "{cell}").join("").words().list().join(" ")
+  single_spaced(cells(page, row, left, width).map(cell => "{cell}").join(""))
 }
+
+pub fn single_spaced(text: Str) -> Text { text.words().list().join(" ") }
 
 // Returns the colour of each piece of a row that has this text, from left to right.
 pub fn colors_of(page: Frame, row: Size, text: Str) -> List<Color> {

@@ -1,6 +1,5 @@
-import ../chances { Chances }
 import ../helpers { Cuts, cut_row, row }
-import ../review { Manner, play, review_of_one_beach }
+import ../review { Manner, play, review_of_one_beach, review_of_one_row }
 import ../surf { Surf }
 import ./reading { drawn, words_at }
 
@@ -45,8 +44,7 @@ test "a band shows what was said above what came true" {
 }
 
 test "the bands run from the lowest chances to the highest, each with its own count" {
-  (_, judged) =
-    play(1, (_, beach) => if beach is :esky { row(5, 20, 75, 0) } else { Chances.even() })
+  judged = review_of_one_row(1, :esky, row(5, 20, 75, 0))
   page = drawn((edit blank) => draw(edit blank, judged, 0, 1))
   expect List.filled_by(5, at => words_at(page, 10 + 2 * at, 0, 80)) == [
     "0-14% you said 2% ▒",
