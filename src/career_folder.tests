@@ -5,10 +5,12 @@ import ./helpers { Cuts, cut_forecast, only_at, row }
 
 with Fs, Disk, FileInfo, FileControl = FakeDisk.new(), Env = FakeEnv.new()
 
+pub const saved_file = "state/career"
+
 // Puts this career on the disk, and opens it.
 pub fn saved(career: Career) -> SavedCareer {
   io.make_folders("state")
-  io.save("state/career", encode(career))
+  io.save(saved_file, encode(career))
   reopened()
 }
 

@@ -1,52 +1,63 @@
-// A Session runs the view with no terminal.
 import io
 import random
 import system { FakeDisk }
 import extra/tui { Color }
 import ./app { twin_of }
 import ./career { Career, career_of }
-import ./career_folder { Fault, file_of, reopened, saved, with_fault }
+import ./career_folder { Fault, file_of, reopened, saved, saved_file, with_fault }
 import ./chances { Chances }
 import ./coast { Beach }
 import ./helpers { row }
 import ./record { sample_career }
-import ./screens/reading { changed_message, colors_of, single_spaced, words_at }
+import ./screens/reading {
+  changed_message, colors_of, line_with, mark_counts, single_spaced, table_row, words_at,
+}
 import ./season { Evening }
 import ./surf { Surf, metres, size_of }
 import ./weather { Direction, Tide, Wind }
 
 with Fs, Disk, FileInfo, FileControl = FakeDisk.new()
 
-const up = "\x1b[A"
-const down = "\x1b[B"
-const right = "\x1b[C"
-const left = "\x1b[D"
+pub const up = "\x1b[A"
+pub const down = "\x1b[B"
+pub const right = "\x1b[C"
+pub const left = "\x1b[D"
 
-type Player { game: App, session: ui.Session }
+// A Session runs the view with no terminal.
+pub data Player { game: App, session: ui.Session }
 
-fn Player.of(take game: App) -> Player { Player { game, session: ui.Session.new((80, 24)) } }
+pub fn Player.of(take game: App) -> Player { Player { game, session: ui.Session.new((80, 24)) } }
 
-fn Player.new(seed: u32 = 7) -> Player { Player.of(App.new(seed)) }
+pub fn Player.new(seed: u32 = 7) -> Player { Player.of(App.new(seed)) }
+
+// By default, it's a new career whose first seed is 7.
+pub fn Player.in_career(career: Career = Career.new(7)) -> Player {
+  Player.of(App.resume(saved(career)))
+}
+
+// Forgets all that isn't on the disk.
+pub fn Player.restart(edit self) { self = Player.of(App.resume(reopened())) }
 
 // Returns the text on the screen after these keys.
-fn Player.press(edit self, keys: Str) -> Text { @frame_after(keys).text() }
+pub fn Player.press(edit self, keys: Str) -> Text { @frame_after(keys).text() }
 
-fn Player.frame_after(edit self, keys: Str) -> Frame {
+pub fn Player.frame_after(edit self, keys: Str) -> Frame {
   @session.send_keys(keys)
   edit game = @game
   @session.render((edit provider) => with ui.View = edit provider { show(edit game) })
 }
 
-fn screen_after(keys: Str) -> Text {
+pub fn screen_after(keys: Str) -> Text {
   var player = Player.new()
   player.press(keys)
 }
 
-// Returns the first line that has this text, with single spaces between its words.
-fn line_with(screen: Str, text: Str) -> Text {
-  line =
-    screen.lines().first_where(each => each.contains(text)) else panic("no {text} in\n{screen}")
-  single_spaced(line)
+// A player who has just finished a season, after typing these keys on its first mornings and
+// leaving the rest even. By default, only Cape Drongo was ever visited.
+pub fn at_reveal(keys: Str = "0550", mornings: Size = 28) -> Player {
+  var player = Player.new()
+  _ = player.press("{keys}\r ".repeat(mornings) + "\r ".repeat(28 - mornings))
+  player
 }
 
 test "the morning shows each buoy's reading, the tide and the wind" {
@@ -131,13 +142,6 @@ test "the table shows who its numbers would persuade" {
   screen = screen_after("0550")
   expect line_with(screen, "Cape Drongo").ends_with("Shaz, Davo")
   expect line_with(screen, "Galah Gap").ends_with("nobody")
-}
-
-// Reads a beach's chances and who'll go there from the morning's table, as in "0/60/40/0 Shaz".
-fn table_row(page: Frame, beach: Beach) -> Text {
-  row = 9 + Int(beach)
-  chances = words_at(page, row, 16, 31).replace("% ", "/").trim_suffix("%")
-  "{chances} {words_at(page, row, 68, 12)}"
 }
 
 test "h hedges the cursor's beach, b takes it back, and the bar and who'll go follow" {
@@ -361,16 +365,8 @@ test "the full notebook follows the chosen beach, and n closes it" {
   expect player.press("n").contains("Morning of day 3 ")
 }
 
-// A player who has just finished a season, after typing these keys on its first mornings and
-// leaving the rest even. By default, only Cape Drongo was ever visited.
-fn at_review(keys: Str = "0550", mornings: Size = 28) -> Player {
-  var player = Player.new()
-  _ = player.press("{keys}\r ".repeat(mornings) + "\r ".repeat(28 - mornings))
-  player
-}
-
 test "the coastline appears after the last evening, with each beach's true habits" {
-  var player = at_review()
+  var player = at_reveal()
   screen = player.press("")
   beaches = player.game.season.revealed()?.coast else panic("the season is over")
   expect line_with(screen, "swell") == beaches.map(each => "{each.facing.label} swell").join(" ")
@@ -380,14 +376,14 @@ test "the coastline appears after the last evening, with each beach's true habit
 }
 
 test "a new season has a new seed and an empty notebook" {
-  var player = at_review()
+  var player = at_reveal()
   screen = player.press("N")
   expect screen.contains("Morning of day 1 ") and screen.contains("Cape Drongo: 0 reports")
   expect player.game.seed == 8
 }
 
 test "any call can be set beside its true odds and its waves" {
-  var player = at_review()
+  var player = at_reveal()
   expect line_with(player.press(" "), "You said").starts_with("You said 0% 50% 50% 0% ")
 
   expect player.press(right).contains("Cape Drongo, day 2:")
@@ -401,11 +397,8 @@ test "any call can be set beside its true odds and its waves" {
     .contains(Surf.all.map(size => "{odds.percent(size)}%").join(" "))
 }
 
-// Reads how many calls were sound, timid and overconfident from the summary.
-fn mark_counts(summary: Frame) -> List<Text> { [2, 3, 4].map(row => words_at(summary, row, 52, 3)) }
-
 test "giving wild surf ten times its chance isn't sound" {
-  var player = at_review("0064")
+  var player = at_reveal("0064")
   screen = player.press(" " + right.repeat(10))
   expect screen.contains("Cape Drongo, day 11: timid ")
   expect line_with(screen, "You said").starts_with("You said 0% 0% 60% 40% ")
@@ -416,7 +409,7 @@ test "giving wild surf ten times its chance isn't sound" {
 }
 
 test "the summary ends with advice for both faults" {
-  var player = at_review("0064")
+  var player = at_reveal("0064")
   expect words_at(player.frame_after("  "), 21)
     == "If high chances came true more often than you said, be bolder. If less, hedge."
 }
@@ -431,20 +424,20 @@ test "the coastline and the calls page give the verdict that the marks call for"
     ("0550", 6, ["2", "3", "1"], "barely seen"),
   )
 
-  var player = at_review(keys, mornings)
+  var player = at_reveal(keys, mornings)
   expect words_at(player.frame_after(""), 19) == expected + " never looked".repeat(5)
   expect words_at(player.frame_after(" "), 4) == expected
   expect mark_counts(player.frame_after(" ")) == counts
 }
 
 test "hit and miss is amber, which no visited call's mark is" {
-  var player = at_review("0640", 8)
+  var player = at_reveal("0640", 8)
   expect colors_of(player.frame_after(""), 19, "hit and miss") == [:numbered(178)]
   expect colors_of(player.frame_after(" "), 4, "hit and miss") == [:numbered(178)]
 }
 
 test "the summary has the score and the seed, and leads back to the coastline" {
-  var player = at_review()
+  var player = at_reveal()
   screen = player.press("  ")
   expect line_with(screen, "You scored").contains("{player.game.season.points().to_int(:down)}.")
   expect screen.contains("--seed 7") and screen.count("56 times") == 2
@@ -501,14 +494,14 @@ test "q asks first only when a season would be lost" {
   _ = player.press("qy")
   expect player.session.has_quit()
 
-  var finished = at_review()
+  var finished = at_reveal()
   _ = finished.press("q")
   expect finished.session.has_quit()
 }
 
 test "giving up publishes even tables from today on, whatever was typed" {
   days = each(0, 8, 27)
-  var player = Player.new(), patient = at_review("0640", days)
+  var player = Player.new(), patient = at_reveal("0640", days)
   expect player.press("0640\r ".repeat(days) + "0640{down}G").contains("Give up this season?")
   expect player.press("y") == patient.press("")
   expect player.game.season == patient.game.season
@@ -578,7 +571,7 @@ test "after any keys, the chances on the screen add up to 100" (choices: List<u8
 test "the season that's revealed is the one that was dealt before any key" {
   var untouched = App.new(7).season
   for _ in 0..day_count { untouched.publish(Desk.new().draft) }
-  expect at_review().game.season.revealed() == untouched.revealed()
+  expect at_reveal().game.season.revealed() == untouched.revealed()
 }
 
 // Gives these keys to the game and to its twin, and expects the same text and colours from both.
@@ -629,14 +622,6 @@ test "no other key gives anything away either" {
     _ = player.press("\r")
   }
 }
-
-// By default, it's a new career whose first seed is 7.
-fn Player.in_career(career: Career = Career.new(7)) -> Player {
-  Player.of(App.resume(saved(career)))
-}
-
-// Forgets all that isn't on the disk.
-fn Player.restart(edit self) { self = Player.of(App.resume(reopened())) }
 
 test "a restart opens on the last evening, and goes on from there" {
   var player = Player.in_career()
@@ -857,8 +842,6 @@ test "neither the career's pages nor a failed save give away the season that's b
   expect_no_leak(player.game, edit rng, career_tour + ["0550", "\r", "G", "y", "c", "q"])
 }
 
-const career_file = "state/career"
-
 test "while the career's file is away nothing is saved, and saving works once it's back" {
   (keys, step, next) = each(
     ("1441", "\r", "Evening of day 1 "),
@@ -867,18 +850,18 @@ test "while the career's file is away nothing is saved, and saving works once it
   )
 
   var player = Player.in_career(), before = player.frame_after(keys).runs()
-  io.rename(career_file, "elsewhere")
+  io.rename(saved_file, "elsewhere")
   page = player.frame_after(step)
   expect words_at(page, 1) == changed_message
   before[1] = page.runs()[1]
   expect page.runs() == before and io.list_names("state") == []
 
-  io.rename("elsewhere", career_file)
+  io.rename("elsewhere", saved_file)
   screen = player.press(step)
   expect screen.contains(next) and not screen.contains(changed_message)
 }
 
-fn career_on_disk() -> List<u8>? { Fs.files.get(career_file) }
+fn career_on_disk() -> List<u8>? { Fs.files.get(saved_file) }
 
 fn progress(game: App) -> (u32, Size) { (game.seed, game.season.evenings.size) }
 
@@ -923,7 +906,7 @@ test "whatever is done to the file, a copy saves over its own career and no othe
 }
 
 fn put_on_disk(contents: List<u8>?) {
-  if contents is some(file) { io.save(career_file, file) } else { io.remove(career_file) }
+  if contents is some(file) { io.save(saved_file, file) } else { io.remove(saved_file) }
 }
 
 test "too timid and too sure are only said where b or h would have been expected to gain" {
