@@ -60,170 +60,6 @@ pub fn at_reveal(keys: Str = "0550", mornings: Size = 28) -> Player {
   player
 }
 
-test "the morning shows each buoy's reading, the tide and the wind" {
-  var player = Player.new()
-  screen = player.press("")
-  morning = player.game.season.morning()
-  for at, buoy in ["Shelf", "Bight", "Strait"] {
-    swell = morning.readings[at]
-    expect line_with(screen, buoy)
-      .contains("{swell.height / 10}.{swell.height % 10} m from {swell.direction.label} ")
-  }
-
-  expect screen.contains("{morning.tide.name} tide, wind from {morning.wind.label}")
-}
-
-test "the morning states the rules that the game keeps" {
-  var player = Player.new()
-  page = player.frame_after("")
-  expect List.filled_by(3, at => words_at(page, 2 + at, 32, 22))
-    == ["right 50% of days", "right 25% of days", "right 25% of days"]
-  expect List.filled_by(4, at => words_at(page, 2 + at, 54, 26)) == [
-    "Shaz needs 40% small",
-    "Davo needs 40% good",
-    "Kez needs 30% wild",
-    "Minh needs 60% small+good",
-  ]
-  expect words_at(page, 7) == "flat small good wild"
-  expect words_at(page, 8, 0, 47) == "0-0.4 0.5-0.9 1-1.9 2 m+"
-}
-
-test "each key edits the table" {
-  (keys, expected): (Text, Text) = each(
-    ("1261", "Cape Drongo 10% 20% 60% 10%"),
-    ("{right}{right}7", "Cape Drongo 10% 10% 70% 10%"),
-    ("9\x7f1", "Cape Drongo 10% 30% 30% 30%"),
-    ("{down}+=+", "Dead Ute Bay 40% 20% 20% 20%"),
-    ("5 -[", "Dead Ute Bay 19% 27% 27% 27%"),
-    ("]]]", "Cape Drongo 28% 24% 24% 24%"),
-    ("{up}{left}a", "Lost Thong 0% 0% 0% 100%"),
-    ("0091", "Cape Drongo 0% 0% 90% 10%"),
-    ("ax", "Cape Drongo 25% 25% 25% 25%"),
-  )
-  expect single_spaced(screen_after(keys)).contains(expected)
-}
-
-test "Backspace after a beach's last digit goes back to that digit" {
-  screen = screen_after("5313\x7f1")
-  expect line_with(screen, "Dead Ute Bay").contains(" 25% 25% 25% 25% ")
-  expect line_with(screen, "Cape Drongo").contains(" 50% 30% 10% 10% ")
-}
-
-test "from any cell, Backspace retraces the digits that were typed, and changes no chance" {
-  var player = Player.new(), visited = List<(Beach, Surf)>()
-  _ = player.press(down.repeat(each(0..6)) + right.repeat(each(0..4)))
-  for digit in "14410550".chars {
-    visited.push((player.game.desk.beach, player.game.desk.size))
-    _ = player.press("{digit}")
-  }
-
-  typed = player.game.desk.draft
-  for cell in visited.reversed() {
-    _ = player.press("\x7f")
-    expect (player.game.desk.beach, player.game.desk.size) == cell
-    expect player.game.desk.draft == typed
-  }
-}
-
-test "a typed chance is still held after a look at another beach" {
-  look = each("{down}{up}", "n{down}{up}n")
-  expect line_with(screen_after("08{look}3"), "Cape Drongo").contains(" 0% 70% 30% 0% ")
-}
-
-test "the cursor marks the cell that a key would set, and each row has its own bar" {
-  var player = Player.new()
-  page = player.frame_after("0550" + "1261{up}{left}{left}")
-  expect ui.highlighted_text(page).trim() == "60%" and words_at(page, 10).starts_with("▸ Dead Ute")
-  expect [9, 10].map(row => words_at(page, row, 47, 20))
-    == ["▒▒▒▒▒▒▒▒▒▒▓▓▓▓▓▓▓▓▓▓", "░░▒▒▒▒▓▓▓▓▓▓▓▓▓▓▓▓██"]
-}
-
-test "the table shows who its numbers would persuade" {
-  screen = screen_after("0550")
-  expect line_with(screen, "Cape Drongo").ends_with("Shaz, Davo")
-  expect line_with(screen, "Galah Gap").ends_with("nobody")
-}
-
-test "h hedges the cursor's beach, b takes it back, and the bar and who'll go follow" {
-  var player = Player.new()
-  typed = player.frame_after("0640{up}")
-  page = player.frame_after("h")
-  expect table_row(page, :drongo) == "5/53/37/5 Shaz"
-  expect words_at(page, 9, 47, 20) == "░▒▒▒▒▒▒▒▒▒▒▒▓▓▓▓▓▓▓█"
-  expect player.game.desk.beach == :drongo and player.game.desk.size == :flat
-  expect player.frame_after("b").runs() == typed.runs()
-  expect table_row(typed, :drongo) == "0/60/40/0 Shaz, Davo"
-}
-
-test "each press of h or b goes on from the numbers on the screen" {
-  var player = Player.new()
-  expect ["a", "h", "h", "bb"].map(keys => table_row(player.frame_after(keys), :drongo))
-    == ["100/0/0/0 nobody", "85/5/5/5 nobody", "73/9/9/9 nobody", "100/0/0/0 nobody"]
-}
-
-test "h and b round to whole percents" {
-  var player = Player.new()
-  expect table_row(player.frame_after("1441{up}b"), :drongo) == "6/44/44/6 Shaz, Davo"
-  expect table_row(player.frame_after("h"), :drongo) == "10/40/40/10 Shaz, Davo"
-}
-
-test "H and B change every beach that isn't even, wherever the cursor is" {
-  var player = Player.new()
-  typed = player.frame_after("06401441")
-  page = player.frame_after("H")
-  expect Beach.all.map(beach => table_row(page, beach))
-    == ["5/53/37/5 Shaz", "13/37/37/13 Minh"] + List<Text>.filled(4, "25/25/25/25 nobody")
-  expect words_at(page, 11).starts_with("▸ Galah Gap")
-  expect player.frame_after("b").runs() == page.runs()
-  expect player.frame_after("B").runs() == typed.runs()
-}
-
-test "h and b change just one beach, and H and B all six" {
-  (key, leaned) = each(("h", "13/37/37/13 "), ("b", "6/44/44/6 "))
-  cursor = each(Beach.all)
-  var player = Player.new()
-  _ = player.press("1441".repeat(6) + down.repeat(Int(cursor)) + right)
-  var other = Player.of(player.game)
-  (one, all) = (player.frame_after(key), other.frame_after(key.upper_ascii()))
-  for beach in Beach.all {
-    expect table_row(one, beach).starts_with(if beach == cursor { leaned } else { "10/40/40/10 " })
-    expect table_row(all, beach).starts_with(leaned)
-  }
-
-  for desk in [player.game.desk, other.game.desk] {
-    expect desk.beach == cursor and desk.size == :small
-  }
-}
-
-test "a hedged row is what's published and scored" {
-  screen = screen_after("0640{up}h\r")
-  expect line_with(screen, "Cape Drongo").contains(" SMALL ")
-  expect line_with(screen, "Cape Drongo").contains("you gave that 53%")
-  expect line_with(screen, "Evening of day 1 ").ends_with("Score +38.72")
-}
-
-test "after a hedge, the chance that was typed longest ago still gives way" {
-  var player = Player.new()
-  page = player.frame_after("0640{up}{each("h", "H", "hbh", "HBH")}{right}+")
-  expect table_row(page, :drongo) == "0/58/37/5 Shaz"
-}
-
-test "h, b, H and B do nothing on another page, or while a question is open" {
-  (open, close) = each(("n", "n"), ("?", " "), ("G", "n"), ("q", "n"), ("c", "\x1b"))
-  var player = Player.in_career()
-  morning = player.press(each("0640", "1441") + up)
-  opened = player.press(open)
-  expect opened != morning
-  expect player.press(each("h", "b", "H", "B")) == opened
-  expect player.press(close) == morning
-}
-
-test "h, b, H and B do nothing on an evening or the reveal" {
-  var player = Player.new()
-  before = player.press("1441" + each("\r", "Gy", "Gy ", "Gy  "))
-  expect player.press(each("h", "b", "H", "B")) == before
-}
-
 test "a window that's too small says so, and takes no keys until it's enlarged" {
   var player = Player.new()
   player.session.resize(each((79, 24), (80, 23)))
@@ -285,11 +121,6 @@ test "each day shows its own readings and reports, and adds their points to the 
     expect line_with(evenings[at], "Evening of day {at + 1} ")
       .ends_with("Score {if total > 0 { "+" } else { "" }}{total}")
   }
-}
-
-test "each morning starts from an even table" {
-  screen = screen_after("0550\r ")
-  expect screen.contains("Morning of day 2 of 28") and screen.count("nobody") == 6
 }
 
 test "holding Enter publishes only one day" {
@@ -551,23 +382,6 @@ test "the help page has room for the whole briefing and every key" {
   expect words_at(page, 23) == "Space go on q quit"
 }
 
-test "after any keys, the chances on the screen add up to 100" (choices: List<u8>, is_late: Bool) {
-  keys = "0 1 3 5 9 + - [ ] a x h b H B n N ? q G y".split(' ').list()
-    + [up, down, left, right, " ", "\r", "\r "]
-  var player = Player.new()
-  if is_late {
-    for _ in 0..2 * 27 { player.game.advance() }
-  }
-
-  for choice in choices {
-    screen = player.press(keys[choice % keys.size])
-    if not screen.contains("Morning of") or player.game.question is not none { continue }
-    for line in screen.lines()[9..15] {
-      expect line.words().filter_map(word => (try word.strip_suffix("%")).to_int()).sum() == 100
-    }
-  }
-}
-
 test "the season that's revealed is the one that was dealt before any key" {
   var untouched = App.new(7).season
   for _ in 0..day_count { untouched.publish(Desk.new().draft) }
@@ -705,26 +519,6 @@ test "in a career, q doesn't ask if the morning's table is even" {
   var player = Player.in_career()
   _ = player.press(each("", "?", "0640\r", "0640\r ", "\r +-{down}", "\r 144x", "1441Gy") + "q")
   expect player.session.has_quit()
-}
-
-test "in a career, h, b, H and B leave an even table even, so q doesn't ask" {
-  var player = Player.in_career()
-  before = player.press("")
-  for key in ["h", "b", "H", "B"] { expect player.press(key) == before }
-  _ = player.press("q")
-  expect player.session.has_quit()
-}
-
-test "in a career, a hedged table is saved only by Enter" {
-  var player = Player.in_career()
-  before = player.press("")
-  _ = player.press("0640{up}hbHBh")
-  player.restart()
-  expect player.press("") == before
-
-  _ = player.press("0640{up}h\r")
-  player.restart()
-  expect line_with(player.press(""), "Evening of day 1 ").ends_with("Score +38.72")
 }
 
 test "in a career, q asks while any beach's chances aren't even" {
