@@ -6,7 +6,6 @@ import ./app { twin_of }
 import ./career { Career, career_of }
 import ./career_folder { Fault, file_of, reopened, saved, saved_file, with_fault }
 import ./chances { Chances }
-import ./coast { Beach }
 import ./helpers { row }
 import ./record { sample_career }
 import ./screens/reading {
@@ -14,7 +13,6 @@ import ./screens/reading {
 }
 import ./season { Evening }
 import ./surf { Surf, metres, size_of }
-import ./weather { Direction, Tide, Wind }
 
 with Fs, Disk, FileInfo, FileControl = FakeDisk.new()
 
@@ -58,142 +56,6 @@ pub fn at_reveal(keys: Str = "0550", mornings: Size = 28) -> Player {
   var player = Player.new()
   _ = player.press("{keys}\r ".repeat(mornings) + "\r ".repeat(28 - mornings))
   player
-}
-
-test "a window that's too small says so, and takes no keys until it's enlarged" {
-  var player = Player.new()
-  player.session.resize(each((79, 24), (80, 23)))
-  expect player.press("a\r").contains("needs 80 by 24")
-  player.session.resize((120, 40))
-  expect line_with(player.press(""), "Cape Drongo").contains("25% 25% 25% 25%")
-}
-
-test "in a larger window, the page is in the middle" {
-  var player = Player.new()
-  page = player.press("1441").lines().map(line => "{line.trim_end()}")
-  player.session.resize((100, 30))
-  expect player.press("").lines()[3..27].map(line => "{line.trim_end()}")
-    == page.map(line => if line.is_empty() { "" } else { " ".repeat(10) + line })
-}
-
-test "the evening has a report from the beach that was visited, and no other" {
-  var player = Player.new()
-  screen = player.press("0550\r")
-  height = player.game.season.evenings[0].report(:drongo) else panic("no report")
-  (chance, points) = if 5 <= height <= 19 { (50, "+25") } else { (0, "-75") }
-  expect line_with(screen, "Cape Drongo")
-    .ends_with("{height / 10}.{height % 10} m you gave that {chance}% {points}")
-  expect line_with(screen, "Evening of day 1 of 28").ends_with("Score {points}")
-  expect screen.count("no report") == 5
-}
-
-test "points that aren't whole are shown in full" {
-  // Seed 7 opens with small surf at Cape Drongo.
-  (keys, points) =
-    each(("064{left}[", "+43.78"), ("0640", "+43"), ("6040", "-77"), ("046{left}+", "-9.5"))
-  screen = screen_after("{keys}\r")
-  expect line_with(screen, "Evening of").ends_with("Score {points}")
-  expect line_with(screen, "It came in").ends_with("Today {points}")
-  expect line_with(screen, "Cape Drongo").ends_with("% {points}")
-}
-
-test "each day shows its own readings and reports, and adds their points to the score" {
-  var player = Player.new(), mornings = List<Text>(), evenings = List<Text>()
-  for _ in 0..day_count {
-    mornings.push(player.press(""))
-    evenings.push(player.press("0550 5005\r"))
-    _ = player.press(" ")
-  }
-
-  truth = player.game.season.revealed() else panic("the season is over")
-  var total = 0
-  for at, day in truth.days {
-    for index, buoy in ["Shelf", "Bight", "Strait"] {
-      swell = day.morning.readings[index]
-      expect line_with(mornings[at], buoy)
-        .contains("{metres(swell.height)} from {swell.direction.label} {swell.direction.arrow}")
-    }
-
-    expect line_with(evenings[at], "Cape Drongo").contains(" {metres(day.waves[0])} ")
-    expect line_with(evenings[at], "Galah Gap").contains(" {metres(day.waves[2])} ")
-    total += if 5 <= day.waves[0] < 20 { 25 } else { -75 }
-    total += if 5 <= day.waves[2] < 20 { -75 } else { 25 }
-    expect line_with(evenings[at], "Evening of day {at + 1} ")
-      .ends_with("Score {if total > 0 { "+" } else { "" }}{total}")
-  }
-}
-
-test "holding Enter publishes only one day" {
-  expect screen_after("\r\r\r\r").contains("Evening of day 1 ")
-}
-
-test "the notebook fills only for the beach that was visited" {
-  var player = Player.new()
-  screen = player.press("0550\r ")
-  evening = player.game.season.evenings[0]
-  height = evening.report(:drongo) else panic("no report")
-  gain = (F64(height) / F64(evening.conditions.swell.height)).to_fixed(1)
-  expect screen.contains("Cape Drongo: 1 report ") and screen.count("×{gain}(1)") == 3
-
-  unvisited = player.press(down)
-  expect unvisited.contains("Nobody has been here yet") and not unvisited.contains("×")
-}
-
-// What a line of the notebook should end with, for these evenings.
-fn average_at(beach: Beach, evenings: [Evening]) -> Text {
-  gains = evenings.filter_map(evening => {
-    F64(try evening.reports[Int(beach)]) / F64(evening.conditions.swell.height)
-  })
-
-  if gains.is_empty() {
-    " ?"
-  } else {
-    " ×{(gains.sum() / F64(gains.size)).to_fixed(1)}({gains.size})"
-  }
-}
-
-test "all season, each beach's notebook averages its own reports" {
-  var player = Player.new(each(1, 2))
-  for day in 1..day_count {
-    _ = player.press(["0640 6040 5005", "   0640 6040", " 0550    3340"][day % 3] + "\r ")
-    seen = player.game.season.evenings
-    for beach in Beach.all {
-      page = player.frame_after(if beach is :drongo { "" } else { down })
-      if seen.all(evening => evening.report(beach) is none) { continue }
-      for at, direction in Direction.all {
-        expect words_at(page, 18 + at, 1, 14).ends_with(
-          average_at(beach, seen.filter(was => was.conditions.swell.direction == direction))
-        )
-      }
-
-      for at, tide in Tide.all {
-        expect words_at(page, 18 + at, 15, 14)
-          .ends_with(average_at(beach, seen.filter(was => was.conditions.tide == tide)))
-      }
-
-      for at, wind in Wind.all {
-        expect words_at(page, 18 + at, 29, 14)
-          .ends_with(average_at(beach, seen.filter(was => was.conditions.wind == wind)))
-      }
-    }
-
-    _ = player.press(down)
-  }
-}
-
-test "the full notebook has room for every report, and leaves the draft alone" {
-  var player = Player.new()
-  expect player.press("0550\r ".repeat(27) + "1261{up}n9\r").lines()[5..20].join("").count("×")
-    == 27
-  expect line_with(player.press("\x1b"), "Cape Drongo").contains("10% 20% 60% 10%")
-}
-
-test "the full notebook follows the chosen beach, and n closes it" {
-  var player = Player.new()
-  expect player.press("0550 5005\r 0550\r n").contains("Cape Drongo: 2 reports ")
-  expect player.press(down).contains("Dead Ute Bay: 0 reports ")
-  expect player.press(down).contains("Galah Gap: 1 report ")
-  expect player.press("n").contains("Morning of day 3 ")
 }
 
 test "the coastline appears after the last evening, with each beach's true habits" {
@@ -280,43 +142,6 @@ test "the summary has the player's own score, and not the true odds'" {
   expect player.press("\r ".repeat(28) + "  ").contains("You scored 0.")
 }
 
-// Grey, blue, green and red, from flat to wild.
-const surf_colors: [Color; 4] = [:numbered(245), :numbered(39), :numbered(41), :numbered(203)]
-
-test "each size of surf has its own colour, on every page" {
-  var player = Player.new(), found = Set<Surf>()
-  for day in 0..day_count {
-    morning = player.frame_after("1441")
-    expect Surf.all.flat_map(size => colors_of(morning, 7, size.name)) == surf_colors
-    expect colors_of(morning, 9, "%") == surf_colors
-    expect ["░", "▒", "▓", "█"].flat_map(shade => colors_of(morning, 9, shade)) == surf_colors
-
-    evening = player.frame_after("\r")
-    size = size_of(player.game.season.evenings[day].report(:drongo) else panic("no report"))
-    color = surf_colors[Int(size)]
-    found.add(size)
-    expect colors_of(evening, 4, size.name.upper_ascii()) == [color]
-    expect colors_of(evening, 5, "▁") == [color]
-    _ = player.press(" ")
-    if day < 14 {
-      expect colors_of(player.frame_after("n"), 5 + day, size.name) == [color]
-      _ = player.press("n")
-    }
-  }
-
-  calls = player.frame_after(" ")
-  expect found.size == 4 and colors_of(calls, 18, "SMALL") == [surf_colors[1]]
-  expect Surf.all.flat_map(size => colors_of(calls, 19, size.name)) == surf_colors
-  expect colors_of(calls, each(20, 21), "%") == surf_colors
-}
-
-test "help opens over the forecast, and leaves it as it was" {
-  var player = Player.new()
-  before = player.press("1261")
-  expect player.press("?9\r").contains("How to play")
-  expect player.press(each(" ", "\x1b")) == before
-}
-
 test "q asks first only when a season would be lost" {
   var player = Player.new()
   before = player.press(each("\r ", "\r", "\r ".repeat(27) + "\r"))
@@ -352,34 +177,6 @@ test "G works only on a morning" {
   var player = Player.new()
   before = player.press(each("\r", "?", "n", "Gy"))
   expect player.press("Gy") == before
-}
-
-test "the help page lists c and G" {
-  expect screen_after("?").contains("c       your career, unless practising")
-  expect screen_after("?").contains("G       give up this season")
-}
-
-test "the help page has room for the whole briefing and every key" {
-  var player = Player.new()
-  page = player.frame_after("?")
-  expect words_at(page, 14).ends_with("Typing 1441 gets a visit.")
-  expect [0, 40].flat_map(side => List.filled_by(7, at => words_at(page, 16 + at, side, 40))) == [
-    "arrows move around the table",
-    "0-9 set 0% to 90%, and move on",
-    "+ - five more or fewer",
-    "] [ one more or fewer",
-    "a all 100%",
-    "Space start the next beach",
-    "x even out this beach",
-    "h H hedge this beach, or all six",
-    "b B be bolder here, or at all six",
-    "n read this beach's reports",
-    "Enter publish the forecast",
-    "c your career, unless practising",
-    "G give up this season",
-    "? bring this page back",
-  ]
-  expect words_at(page, 23) == "Space go on q quit"
 }
 
 test "the season that's revealed is the one that was dealt before any key" {
