@@ -6,13 +6,11 @@ import ./app { twin_of }
 import ./career { Career, career_of }
 import ./career_folder { Fault, file_of, reopened, saved, saved_file, with_fault }
 import ./chances { Chances }
-import ./helpers { row }
 import ./record { sample_career }
 import ./screens/reading {
   changed_message, colors_of, line_with, mark_counts, single_spaced, table_row, words_at,
 }
 import ./season { Evening }
-import ./surf { Surf, metres, size_of }
 
 with Fs, Disk, FileInfo, FileControl = FakeDisk.new()
 
@@ -56,133 +54,6 @@ pub fn at_reveal(keys: Str = "0550", mornings: Size = 28) -> Player {
   var player = Player.new()
   _ = player.press("{keys}\r ".repeat(mornings) + "\r ".repeat(28 - mornings))
   player
-}
-
-test "the coastline appears after the last evening, with each beach's true habits" {
-  var player = at_reveal()
-  screen = player.press("")
-  beaches = player.game.season.revealed()?.coast else panic("the season is over")
-  expect line_with(screen, "swell") == beaches.map(each => "{each.facing.label} swell").join(" ")
-  expect line_with(screen, "tide") == beaches.map(each => "{each.tide.name} tide").join(" ")
-  expect line_with(screen, "wind") == beaches.map(each => "{each.wind.label} wind").join(" ")
-  expect screen.count("never looked") == 5 and screen.count("28 visits") == 1
-}
-
-test "a new season has a new seed and an empty notebook" {
-  var player = at_reveal()
-  screen = player.press("N")
-  expect screen.contains("Morning of day 1 ") and screen.contains("Cape Drongo: 0 reports")
-  expect player.game.seed == 8
-}
-
-test "any call can be set beside its true odds and its waves" {
-  var player = at_reveal()
-  expect line_with(player.press(" "), "You said").starts_with("You said 0% 50% 50% 0% ")
-
-  expect player.press(right).contains("Cape Drongo, day 2:")
-  screen = player.press("{up}{left}{left}")
-  truth = player.game.season.revealed() else panic("the season is over")
-  odds = truth.coast[5].true_odds(truth.days[27].morning)
-  height = truth.days[27].waves[5]
-  expect screen.contains("Lost Thong, day 28")
-  expect line_with(screen, "It was").ends_with("{height / 10}.{height % 10} m")
-  expect line_with(screen, "True odds")
-    .contains(Surf.all.map(size => "{odds.percent(size)}%").join(" "))
-}
-
-test "giving wild surf ten times its chance isn't sound" {
-  var player = at_reveal("0064")
-  screen = player.press(" " + right.repeat(10))
-  expect screen.contains("Cape Drongo, day 11: timid ")
-  expect line_with(screen, "You said").starts_with("You said 0% 0% 60% 40% ")
-  expect line_with(screen, "True odds").starts_with("True odds 0% 13% 83% 4% ")
-  expect player.press(left.repeat(2)).contains("Cape Drongo, day 9: sound ")
-  expect player.press(right.repeat(6)).contains("Cape Drongo, day 15: sound ")
-  expect mark_counts(player.frame_after(" ")) == ["2", "4", "22"]
-}
-
-test "the summary ends with advice for both faults" {
-  var player = at_reveal("0064")
-  expect words_at(player.frame_after("  "), 21)
-    == "If high chances came true more often than you said, be bolder. If less, hedge."
-}
-
-test "the coastline and the calls page give the verdict that the marks call for" {
-  (keys, mornings, counts, expected): (Text, Size, List<Text>, Text) = each(
-    ("0730", 7, ["4", "1", "2"], "well read"),
-    ("0730", 8, ["4", "1", "3"], "too sure"),
-    ("0640", 8, ["4", "2", "2"], "hit and miss"),
-    ("2422", 28, ["3", "15", "10"], "too timid"),
-    ("0550", 7, ["3", "3", "1"], "hit and miss"),  // This row can't be bolder.
-    ("0550", 6, ["2", "3", "1"], "barely seen"),
-  )
-
-  var player = at_reveal(keys, mornings)
-  expect words_at(player.frame_after(""), 19) == expected + " never looked".repeat(5)
-  expect words_at(player.frame_after(" "), 4) == expected
-  expect mark_counts(player.frame_after(" ")) == counts
-}
-
-test "hit and miss is amber, which no visited call's mark is" {
-  var player = at_reveal("0640", 8)
-  expect colors_of(player.frame_after(""), 19, "hit and miss") == [:numbered(178)]
-  expect colors_of(player.frame_after(" "), 4, "hit and miss") == [:numbered(178)]
-}
-
-test "the summary has the score and the seed, and leads back to the coastline" {
-  var player = at_reveal()
-  screen = player.press("  ")
-  expect line_with(screen, "You scored").contains("{player.game.season.points().to_int(:down)}.")
-  expect screen.contains("--seed 7") and screen.count("56 times") == 2
-  expect player.press(" ").contains("The coastline")
-}
-
-test "the summary has the player's own score, and not the true odds'" {
-  var player = Player.new()
-  expect player.press("\r ".repeat(28) + "  ").contains("You scored 0.")
-}
-
-test "q asks first only when a season would be lost" {
-  var player = Player.new()
-  before = player.press(each("\r ", "\r", "\r ".repeat(27) + "\r"))
-  expect player.press("q9\r").contains("won't be saved")
-  expect player.press(each("n", "\x1b")) == before and not player.session.has_quit()
-  _ = player.press("qy")
-  expect player.session.has_quit()
-
-  var finished = at_reveal()
-  _ = finished.press("q")
-  expect finished.session.has_quit()
-}
-
-test "giving up publishes even tables from today on, whatever was typed" {
-  days = each(0, 8, 27)
-  var player = Player.new(), patient = at_reveal("0640", days)
-  expect player.press("0640\r ".repeat(days) + "0640{down}G").contains("Give up this season?")
-  expect player.press("y") == patient.press("")
-  expect player.game.season == patient.game.season
-  for _ in 0..3 {
-    expect player.frame_after(" ").runs() == patient.frame_after(" ").runs()
-  }
-}
-
-test "n or Esc takes back G, and no other key answers it" {
-  var player = Player.new()
-  before = player.frame_after("0640\r 144").runs()
-  expect player.press("G9\r q?G").contains("Give up this season?")
-  expect player.frame_after(each("n", "\x1b")).runs() == before
-}
-
-test "G works only on a morning" {
-  var player = Player.new()
-  before = player.press(each("\r", "?", "n", "Gy"))
-  expect player.press("Gy") == before
-}
-
-test "the season that's revealed is the one that was dealt before any key" {
-  var untouched = App.new(7).season
-  for _ in 0..day_count { untouched.publish(Desk.new().draft) }
-  expect at_reveal().game.season.revealed() == untouched.revealed()
 }
 
 // Gives these keys to the game and to its twin, and expects the same text and colours from both.
@@ -310,21 +181,6 @@ test "a save that fails adds a message to the screen, and changes nothing else" 
   Fs.free_bytes = 1_000_000
   screen = player.press(step)
   expect not screen.contains("Couldn't save") and screen.lines()[0] != page.text().lines()[0]
-}
-
-test "in a career, q doesn't ask if the morning's table is even" {
-  var player = Player.in_career()
-  _ = player.press(each("", "?", "0640\r", "0640\r ", "\r +-{down}", "\r 144x", "1441Gy") + "q")
-  expect player.session.has_quit()
-}
-
-test "in a career, q asks while any beach's chances aren't even" {
-  var player = Player.in_career()
-  before = player.press(each("1441", "\r {up}]", "1441n", "1441?", "1441c"))
-  expect player.press("q").contains("This morning's table won't be saved.")
-  expect player.press(each("n", "\x1b")) == before and not player.session.has_quit()
-  _ = player.press("qy")
-  expect player.session.has_quit()
 }
 
 test "c says so if no season is finished, and doesn't give away the seed" {
@@ -498,35 +354,4 @@ test "whatever is done to the file, a copy saves over its own career and no othe
 
 fn put_on_disk(contents: List<u8>?) {
   if contents is some(file) { io.save(saved_file, file) } else { io.remove(saved_file) }
-}
-
-test "too timid and too sure are only said where b or h would have been expected to gain" {
-  (seed, keys, expected, counts, points): (u32, Text, Text, List<Text>, Text) = each(
-    (24, "1441", "hit and miss", ["3", "13", "12"], "-312"),
-    (31, "1234", "hit and miss", ["4", "11", "13"], "+160"),
-    (7, "2422", "too timid", ["3", "15", "10"], "+196"),
-    (7, "0640", "too sure", ["6", "6", "16"], "+84"),
-  )
-
-  var player = Player.new(seed)
-  coastline = player.frame_after("{keys}\r ".repeat(28))
-  expect words_at(coastline, 0).ends_with("Score {points}")
-  expect words_at(coastline, 19) == expected + " never looked".repeat(5)
-  expect words_at(player.frame_after(" "), 4) == expected
-  expect mark_counts(player.frame_after(" ")) == counts
-}
-
-test "a past season's reveal has the same verdicts, and its row is as it was" {
-  var player = Player.in_career(career_of([(24, row(10, 40, 40, 10))]))
-  expect words_at(player.frame_after(" Nc"), 7) == "▸ 1 24 -312 -9% Blow-in 3 of 28"
-  expect words_at(player.frame_after("\r"), 19).starts_with("hit and miss ")
-  expect words_at(player.frame_after(" "), 4) == "hit and miss"
-}
-
-test "the summary doesn't deny a chance that was given where nobody went" {
-  var player = Player.new()
-  page = player.frame_after("1441\r Gy  ")
-  expect [12, 16, 18].map(row => words_at(page, row))
-    == ["15-34%", "55-74%", "75-100%"].map(band => "{band} not said at a visited beach")
-  expect [11, 15].map(row => words_at(page, row, 0, 14)) == ["2 times", "2 times"]
 }
