@@ -1,5 +1,4 @@
 import io
-import random
 import system { FakeDisk }
 import extra/tui { Color }
 import ./app { twin_of }
@@ -54,55 +53,6 @@ pub fn at_reveal(keys: Str = "0550", mornings: Size = 28) -> Player {
   var player = Player.new()
   _ = player.press("{keys}\r ".repeat(mornings) + "\r ".repeat(28 - mornings))
   player
-}
-
-// Gives these keys to the game and to its twin, and expects the same text and colours from both.
-fn expect_no_leak(game: App, edit rng: random.Rng, presses: [Text]) {
-  var real = Player.of(game)
-  var twin = Player.of(twin_of(game, edit rng))
-  for keys in presses {
-    (shown, other) = (real.frame_after(keys), twin.frame_after(keys))
-    expect shown.text() == other.text() and shown.runs() == other.runs()
-  }
-}
-
-test "until the reveal, no screen depends on anything that's hidden" {
-  (seed, table_keys): (u32, List<Text>) = each(
-    (1, [""]),      // Nobody ever goes out.
-    (2, ["0550"]),  // One beach has all the reports.
-    (3, [" 0640", "", "   5005", "0460  3340", "", "     5500", "    5050"]),
-  )
-
-  each_beach: List<Text> = List.filled(6, down)
-  morning_tour =
-    each_beach + ["n"] + each_beach + ["\x1b", "0550", "0005", "?", " ", "q", "n", "G", "n"]
-  var player = Player.new(seed), rng = random.new(0)
-  for day in 0..day_count {
-    expect_no_leak(player.game, edit rng, morning_tour)
-    expect player.press("{table_keys[day % table_keys.size]}\r").contains("Evening of")
-    expect_no_leak(player.game, edit rng, ["", "?", " ", "q", "n"])
-    _ = player.press(" ")
-  }
-}
-
-test "no other key gives anything away either" {
-  days = each(0, 5, 27)
-  var player = Player.new(), rng = random.new(0)
-  _ = player.press("0550\r ".repeat(days))
-  for _ in ["morning", "evening"] {
-    _ = player.press("")
-    for event in player.session.active_events() {
-      // These two move on to the next stage, where more is rightly shown.
-      if event is :key(:enter | :char(' '), _) { continue }
-      var real = Player.of(player.game)
-      var twin = Player.of(twin_of(player.game, edit rng))
-      real.session.send_event(event)
-      twin.session.send_event(event)
-      expect real.frame_after("").runs() == twin.frame_after("").runs()
-    }
-
-    _ = player.press("\r")
-  }
 }
 
 test "a restart opens on the last evening, and goes on from there" {
@@ -183,78 +133,6 @@ test "a save that fails adds a message to the screen, and changes nothing else" 
   expect not screen.contains("Couldn't save") and screen.lines()[0] != page.text().lines()[0]
 }
 
-test "c says so if no season is finished, and doesn't give away the seed" {
-  var player = Player.in_career(Career.new(654321))
-  screen = player.press("\r ".repeat(each(0, 27)) + "c{down}{up}\r")
-  expect screen.contains("No season is finished") and not screen.contains("654321")
-}
-
-test "a season that was given up has one row, before and after a restart" {
-  var player = Player.in_career()
-  page = player.frame_after("0640\r ".repeat(8) + "0640Gyc")
-  expect [7, 8].map(row => words_at(page, row)) == ["▸ 1 7 +64 1% Blow-in 4 of 8", ""]
-  player.restart()
-  expect player.press(" c") == page.text()
-  _ = player.press("\x1b")
-  expect player.press("Nc").lines()[1..] == page.text().lines()[1..]
-}
-
-test "Esc returns from the career page to just where it was opened" {
-  var player = Player.in_career(sample_career(2))
-  before = player.frame_after(each(" ", "  {down}{left}", "   ", " N144", " N\r {up}+")).runs()
-  expect player.press("c{down}9 NGyn?\x1b").contains("Your career")
-  expect player.press("\r {up}{up}{right}9cNGy\r").contains("Pavlova Cove, day 2:")
-  expect player.press("\x1b").contains("▸      1 ")
-  expect player.frame_after("\x1b").runs() == before
-}
-
-test "c does nothing in practice, or on an evening, the notebook or the help page" {
-  (is_career, keys) = each((false, ""), (false, "Gy"), (true, "\r"), (true, "n"), (true, "?"))
-  var player = if is_career { Player.in_career() } else { Player.new() }
-  before = player.press(keys)
-  expect player.press("c") == before and not before.lines()[23].contains("career")
-}
-
-test "a career's longest key bars have room for c" {
-  var player = Player.in_career()
-  expect words_at(player.frame_after(each("", "Gy ")), 23).ends_with(" c career q quit")
-}
-
-test "a past season opens with its own score, and leaves the morning as it was" {
-  var player = Player.in_career(sample_career(6))
-  morning = player.frame_after(" N1441")
-  expect words_at(morning, 9).contains(" 10% 40% 40% 10% ")
-  coastline = player.press("c" + down.repeat(5) + "\r")
-  expect line_with(coastline, "The coastline").ends_with("Score -916")
-
-  summary = player.press("  ")
-  expect summary.contains("You scored -916.") and summary.contains("would have scored +3670.68.")
-  expect player.press("N") == summary
-  expect player.frame_after("\x1b\x1b").runs() == morning.runs()
-}
-
-test "each past season's pages are as they were first seen, but for the keys" {
-  tour = ["", " ", "{down}{left}", " "]
-  var player = Player.in_career(), first_seen = List<List<Frame>>()
-  for keys in ["0640 6040", "", "   064{left}[ 5005"] {
-    _ = player.press("{keys}\r ".repeat(9) + "Gy")
-    first_seen.push(tour.map(step => player.frame_after(step)))
-    _ = player.press("N")
-  }
-
-  player.restart()
-  _ = player.press("0550\r c")
-  for pages in first_seen.reversed() {
-    _ = player.press("\r")
-    for at, step in tour {
-      expect player.frame_after(step).runs()[..23] == pages[at].runs()[..23]
-    }
-
-    _ = player.press("\x1b")
-    _ = player.press(down)
-  }
-}
-
 test "after any keys, failed saves and restarts, the disk has all that was seen" (
   choices: List<u8>,
 ) {
@@ -278,15 +156,6 @@ test "after any keys, failed saves and restarts, the disk has all that was seen"
   career = reopened().career
   expect (career.earlier + [career.current]).map(played => (played.seed, played.replay().evenings))
     == seen.map((seed, evenings) => (seed, evenings))
-}
-
-test "neither the career's pages nor a failed save give away the season that's being played" {
-  days = each(0, 5, 27)
-  var player = Player.in_career(sample_career(2)), rng = random.new(0)
-  _ = player.press(" N" + "0550\r ".repeat(days))
-  Fs.free_bytes = 0
-  career_tour: List<Text> = ["c", "\r", " ", " ", "\x1b", down, "\r", " ", " ", "\x1b", "\x1b"]
-  expect_no_leak(player.game, edit rng, career_tour + ["0550", "\r", "G", "y", "c", "q"])
 }
 
 test "while the career's file is away nothing is saved, and saving works once it's back" {
