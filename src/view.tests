@@ -40,8 +40,8 @@ pub fn screen_after(keys: Str) -> Text {
 
 // A player who has just finished a season, after typing these keys on its first mornings and
 // leaving the rest even. By default, only Cape Drongo was ever visited.
-pub fn at_reveal(keys: Str = "0550", mornings: Size = 28) -> Player {
-  var player = Player.new()
+pub fn at_reveal(keys: Str = "0550", mornings: Size = 28, seed: u32 = 7) -> Player {
+  var player = Player.new(seed)
   _ = player.press("{keys}\r ".repeat(mornings) + "\r ".repeat(28 - mornings))
   player
 }

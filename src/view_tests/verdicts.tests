@@ -7,32 +7,23 @@ import ../view { Player, at_reveal }
 
 with Fs, Disk, FileInfo, FileControl = FakeDisk.new()
 
-test "the coastline and the calls page give the verdict that the marks call for" {
-  (keys, mornings, counts, expected): (Text, Size, List<Text>, Text) = each(
-    ("0730", 7, ["4", "1", "2"], "well read"),
-    ("0730", 8, ["4", "1", "3"], "too sure"),
-    ("0640", 8, ["4", "2", "2"], "hit and miss"),
-    ("2422", 28, ["3", "15", "10"], "too timid"),
-    ("0550", 7, ["3", "3", "1"], "hit and miss"),  // This row can't be bolder.
-    ("0550", 6, ["2", "3", "1"], "barely seen"),
-  )
+// "Too timid" and "too sure" are only said where b or h would have been expected to gain.
+test "the coastline and the calls page give the verdict that the marks and their remedy call for" {
+  (seed, keys, mornings, counts, points, expected): (u32, Text, Size, List<Text>, Text, Text) =
+    each(
+      (7, "0550", 6, ["2", "3", "1"], "+50", "barely seen"),
+      (7, "0730", 7, ["4", "1", "2"], "+179", "well read"),
+      (7, "0730", 8, ["4", "1", "3"], "+96", "too sure"),
+      (7, "0640", 28, ["6", "6", "16"], "+84", "too sure"),
+      (7, "2422", 28, ["3", "15", "10"], "+196", "too timid"),
+      (7, "0640", 8, ["4", "2", "2"], "+64", "hit and miss"),  // The faults are equally common.
+      (7, "0550", 7, ["3", "3", "1"], "+75", "hit and miss"),  // This row can't be bolder.
+      (24, "1441", 28, ["3", "13", "12"], "-312", "hit and miss"),  // Being bolder would have lost.
+      (31, "1234", 28, ["4", "11", "13"], "+160", "hit and miss"),  // So would hedging.
+    )
 
-  var player = at_reveal(keys, mornings)
-  expect words_at(player.frame_after(""), 19) == expected + " never looked".repeat(5)
-  expect words_at(player.frame_after(" "), 4) == expected
-  expect mark_counts(player.frame_after(" ")) == counts
-}
-
-test "too timid and too sure are only said where b or h would have been expected to gain" {
-  (seed, keys, expected, counts, points): (u32, Text, Text, List<Text>, Text) = each(
-    (24, "1441", "hit and miss", ["3", "13", "12"], "-312"),
-    (31, "1234", "hit and miss", ["4", "11", "13"], "+160"),
-    (7, "2422", "too timid", ["3", "15", "10"], "+196"),
-    (7, "0640", "too sure", ["6", "6", "16"], "+84"),
-  )
-
-  var player = Player.new(seed)
-  coastline = player.frame_after("{keys}\r ".repeat(28))
+  var player = at_reveal(keys, mornings, seed)
+  coastline = player.frame_after("")
   expect words_at(coastline, 0).ends_with("Score {points}")
   expect words_at(coastline, 19) == expected + " never looked".repeat(5)
   expect words_at(player.frame_after(" "), 4) == expected
