@@ -21,11 +21,13 @@ fn at_home(scene: fn()) {
 
 fn start(arguments: Str = "") -> HostProcess { start_command(arguments, has_terminal: true) }
 
-fn screen(game: HostProcess) -> Text {
+fn frame(game: HostProcess) -> tui.Frame {
   var pane = tui.Pane.new(80, 24, 0)
   _ = pane.push(game.terminal_output().bytes)
-  pane.frame(0).text()
+  pane.frame(0)
 }
+
+fn screen(game: HostProcess) -> Text { frame(game).text() }
 
 // Types the keys, and waits for the screen to show the text.
 fn press(game: HostProcess, keys: Str, expected: Str) {
@@ -47,6 +49,36 @@ fn expect_refusal(reason: Str) {
   expect refused.wait_for_exit(1s) == 1 and refused.stdout() == ""
   expect refused.stderr().starts_with("surf: {folder}: {reason}")
   expect disk() == before
+}
+
+test "after the highest seed, practice goes on to seed 0" with scenarios {
+  at_home(() => {
+    press(start("--seed 4294967295"), " GyNGy  ", "To replay this season, pass --seed 0 ")
+  })
+}
+
+test "a bad seed exits with 2, and makes no career's folder" with scenarios {
+  (seed, reason) = each(
+    ("4294967296", "--seed must be from 0 to 4294967295"),
+    ("-1", "--seed must be from 0 to 4294967295"),
+    ("x", "--seed has to be an integer"),
+  )
+
+  at_home(() => {
+    refused = start_command("--seed {seed}")
+    expect refused.wait_for_exit(1s) == 2 and refused.stderr().contains(reason)
+    expect not main_host().edit_disk(disk => disk.folders.has(folder))
+  })
+}
+
+test "a leaves the cursor where it is, and q doesn't ask on the first morning of practice"
+    with scenarios {
+  at_home(() => {
+    game = start("--seed 7")
+    press(game, " 00a0", "▸ Cape Drongo      0%      0%      0%    100%")
+    game.type_text("q")
+    expect game.wait_for_exit(1s) == 0
+  })
 }
 
 test "a career that has published nothing opens on the help page, with the same morning"
@@ -259,6 +291,25 @@ test "Option-Left and Alt-Enter leave the table alone, and Esc still closes the 
 
     press(game, "n", "Notebook")
     press(game, "\x1b", morning)
+  })
+}
+
+test "an arrow or Backspace that's pressed with Alt doesn't even move the cursor" with scenarios {
+  at_home(() => {
+    game = start("--seed 7")
+    press(game, " 0640\x1b[A", "▸ Cape Drongo")
+    wait(1s)
+    morning = frame(game).runs()
+    for key in ["\x1b[1;3A", "\x1b[1;3B", "\x1b[1;3C", "\x1b[1;3D", "\x1b\x7f"] {
+      game.type_text(key)
+      wait(1s)
+      expect frame(game).runs() == morning
+    }
+
+    // So the comparison can see the cursor.
+    game.type_text("\x1b[C")
+    wait(1s)
+    expect frame(game).runs() != morning
   })
 }
 

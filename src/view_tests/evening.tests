@@ -1,6 +1,6 @@
 // Publishing a table, and the evening's reports and points.
-import ../screens/reading { line_with }
-import ../season { Evening, day_count }
+import ../screens/reading { line_with, table_row, words_at }
+import ../season { day_count }
 import ../surf { metres }
 import ../view { Player, left, screen_after }
 
@@ -27,6 +27,18 @@ test "points that aren't whole are shown in full" {
   expect line_with(screen, "Evening of").ends_with("Score {points}")
   expect line_with(screen, "It came in").ends_with("Today {points}")
   expect line_with(screen, "Cape Drongo").ends_with("% {points}")
+}
+
+test "two surfers at one beach take turns to remark on it" {
+  var player = Player.new(), remarks = List<Text>()
+  for _ in 0..4 {
+    expect table_row(player.frame_after("0550"), :drongo) == "0/50/50/0 Shaz, Davo"
+    remarks.push(words_at(player.frame_after("\r"), 5, 20, 60))
+    _ = player.press(" ")
+  }
+
+  expect remarks.map(remark => "{remark.cut(':').0}") == ["Shaz", "Davo", "Davo", "Shaz"]
+  expect remarks[1] == "Davo: I now own two halves of a board."
 }
 
 test "each day shows its own readings and reports, and adds their points to the score" {

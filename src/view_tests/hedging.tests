@@ -29,6 +29,20 @@ test "h and b round to whole percents" {
   expect table_row(player.frame_after("h"), :drongo) == "10/40/40/10 Shaz, Davo"
 }
 
+test "hedging again and again stops just short of even" {
+  var player = Player.new()
+  page = player.frame_after("1441{up}" + "h".repeat(8))
+  expect table_row(page, :drongo) == "23/27/27/23 nobody"
+  expect player.frame_after("h").runs() == page.runs()
+}
+
+test "being bolder again and again breaks a tie toward the left" {
+  var player = Player.new()
+  _ = player.press("1333{up}")
+  expect ["b", "b", "b"].map(key => table_row(player.frame_after(key), :drongo))
+    == ["6/32/31/31 Kez", "1/34/33/32 Kez", "0/35/33/32 Kez"]
+}
+
 test "H and B change every beach that isn't even, wherever the cursor is" {
   var player = Player.new()
   typed = player.frame_after("06401441")

@@ -8,7 +8,7 @@ import ../chances { Chances }
 import ../desk { Desk }
 import ../screens/reading { changed_message, line_with, mark_counts, words_at }
 import ../season { day_count }
-import ../view { Player, down, left }
+import ../view { Player, down, left, up }
 
 with Fs, Disk, FileInfo, FileControl = FakeDisk.new()
 
@@ -107,4 +107,31 @@ test "while the career's file is away nothing is saved, and saving works once it
   io.rename("elsewhere", saved_file)
   screen = player.press(step)
   expect screen.contains(next) and not screen.contains(changed_message)
+}
+
+test "a failed save's message is on no page over the morning, and stays until a save works" {
+  var player = Player.in_career()
+  _ = player.press("GyN")
+  io.rename(saved_file, "elsewhere")
+  expect words_at(player.frame_after("1441\r"), 1) == changed_message
+
+  visits: List<(Text, Text, List<Text>)> = [
+    ("n", "Notebook", ["\x1b"]),
+    ("?", "How to play", [" "]),
+    ("c", "Your career", ["\x1b"]),
+    ("c\r", "The coastline", ["\x1b", "\x1b"]),
+  ]
+  for (open, heading, close) in visits {
+    page = player.frame_after(open)
+    expect words_at(page, 0).contains(heading) and not page.text().contains(changed_message)
+    for key in close { _ = player.press(key) }
+    expect words_at(player.frame_after(""), 1) == changed_message
+  }
+
+  io.rename("elsewhere", saved_file)
+  expect words_at(player.frame_after(up), 1) == changed_message
+  evening = player.press("\r")
+  expect evening.contains("Evening of day 1 ") and not evening.contains(changed_message)
+  morning = player.press(" ")
+  expect morning.contains("Morning of day 2 ") and not morning.contains(changed_message)
 }

@@ -4,7 +4,7 @@ import system { FakeDisk }
 import ../app { App, twin_of }
 import ../career { Career }
 import ../record { sample_career }
-import ../season { Evening, day_count }
+import ../season { day_count }
 import ../view { Player, down, up }
 
 with Fs, Disk, FileInfo, FileControl = FakeDisk.new()
