@@ -7,6 +7,7 @@ import settings
 import system { Stat }
 import ./career { Career, carries_on }
 import ./forecast { Forecast }
+import ./own_saves { OwnSaves }
 
 // Why a career can't be played.
 pub type Refusal = no_folder(io.Error) | in_use | unreadable(io.Error) | damaged | unsaved(io.Error)
@@ -25,13 +26,12 @@ pub fn Refusal.explanation(self) -> Text {
 // copies its state at every key.
 pub type SavedCareer {
   folder: Path,
-  // Tells the folder that was locked from one that's later put in its place.
-  locked: Stat?,
+  // Tells the folder that was locked from one that's later put in its place. It's none if
+  // the folder was moved away just after it was locked, and then no folder counts as the locked
+  // one.
+  locked_folder: Stat?,
   pub readonly career: Frozen<Career>,
-  // The file as this copy last read or saved it.
-  last_file: Frozen<List<u8>>,
-  // What this copy may have left there since, in saves that seemed to fail.
-  unconfirmed: List<Frozen<List<u8>>> = [],
+  own: OwnSaves,
 }
   claim every method { carries_on((old @career).value, @career.value) }
 
@@ -58,24 +58,30 @@ pub fn lock(folder: Path) -> io.Lock {
 pub fn SavedCareer.open(folder: Path, first_seed: u32) -> SavedCareer {
   claim before Snapshot.replace_if_unchanged(seen, _, _, _) { seen.bytes is none }
   claim if succeeds {
-    result.unconfirmed.is_empty() and decode(result.last_file.value) == result.career.value
+    result.own.unconfirmed.is_empty() and decode(result.own.confirmed.value) == result.career.value
   }
 
-  locked = io.stat(folder) catch e { fail Refusal.unreadable(e) }
-  found = file_changes.snapshot("{folder}/career") catch e { fail Refusal.unreadable(e) }
+  file = file_in(folder)
+  locked_folder = io.stat(folder) catch e { fail Refusal.unreadable(e) }
+  found = file_changes.snapshot(file) catch e { fail Refusal.unreadable(e) }
   if found.bytes is some(contents) {
     career = decode(contents) else fail Refusal.damaged
 
     // The last copy may have stopped before its save was durable. If that day were shown now, a
     // power cut could still take it back.
     io.sync(folder) catch e { fail Refusal.unsaved(e) }
-    return SavedCareer { folder, locked, career: Frozen.of(career), last_file: Frozen.of(contents) }
+    return SavedCareer {
+      folder,
+      locked_folder,
+      career: Frozen.of(career),
+      own: OwnSaves.of(contents),
+    }
   }
 
   career = Career.new(first_seed)
   contents = encode(career)
-  found.replace_if_unchanged("{folder}/career", contents) catch e { fail Refusal.unsaved(e) }
-  SavedCareer { folder, locked, career: Frozen.of(career), last_file: Frozen.of(contents) }
+  found.replace_if_unchanged(file, contents) catch e { fail Refusal.unsaved(e) }
+  SavedCareer { folder, locked_folder, career: Frozen.of(career), own: OwnSaves.of(contents) }
 }
 
 pub fn SavedCareer.publish(edit self, forecasts: [Forecast]) {
@@ -111,53 +117,57 @@ fn SavedCareer.change_to(edit self, take next: Career) {
   proved require carries_on(@career.value, next)
   claim before Snapshot.replace_if_unchanged(seen, _, _, _) {
     seen.bytes is some(held)
-      and (held == (old @last_file).value or any tried in old @unconfirmed { tried.value == held })
+      and (held == (old @own).confirmed.value
+        or any tried in (old @own).unconfirmed { tried.value == held })
   }
 
   claim if succeeds {
-    @last_file.value == encode(@career.value) and @unconfirmed.is_empty()
+    @own.confirmed.value == encode(@career.value) and @own.unconfirmed.is_empty()
   } else {
-    @last_file == old @last_file and every tried in @unconfirmed {
-      (old @unconfirmed).has(tried) or tried.value == encode(old next)
+    @own.confirmed == (old @own).confirmed and every tried in @own.unconfirmed {
+      (old @own).unconfirmed.has(tried) or tried.value == encode(old next)
     }
   }
 
-  file: Path = "{@folder}/career"
-  found = file_changes.snapshot(file) catch e {
-    fail if e.reason is :not_folder | :is_folder | :not_file { io.error(file, :changed) } else { e }
+  file = file_in(@folder)
+  contents = encode(next)
+  found = look_at(file)
+  is_allowed = match @own.permission(found.bytes, contents) {
+    :granted => true
+    :only_in_locked_folder => @is_in_locked_folder()
+    :refused => false
   }
 
-  contents = encode(next)
-  if not @may_replace(found, contents) { fail io.error(file, :changed) }
+  if not is_allowed { fail io.error(file, :changed) }
 
   found.replace_if_unchanged(file, contents) catch e {
-    if e.reason is not :changed and may_hold(file, contents) {
-      @unconfirmed.push_unique(Frozen.of(contents))
-    }
-
+    if could_have_gone_through(e, file, contents) { @own.add_unconfirmed(contents) }
     fail e
   }
 
   @career = Frozen.of(next)
-  @last_file = Frozen.of(contents)
-  @unconfirmed.clear()
+  @own = OwnSaves.of(contents)
 }
 
-fn SavedCareer.may_replace(self, found: Snapshot, contents: [u8]) -> Bool {
-  held = found.bytes else return false
-  if held == @last_file.value { return true }
+fn file_in(folder: Path) -> Path { "{folder}/career" }
 
-  // Without the lock, another copy may have shown the reports for a save that seemed to fail.
-  @unconfirmed.any(tried => tried.value == held) and (held == contents or @has_lock())
+// Reads the file during play. These three errors mean that something else is in the place of the
+// folder or the file. So the career is gone, and telling the player to try again wouldn't help.
+fn look_at(file: Path) -> Snapshot {
+  file_changes.snapshot(file) catch e {
+    fail if e.reason is :not_folder | :is_folder | :not_file { io.error(file, :changed) } else { e }
+  }
 }
 
-fn SavedCareer.has_lock(self) -> Bool {
-  @locked is some(locked) and io.stat(@folder) is some(now) and now.is_same_file(locked)
+// Says whether the path still leads to the folder that was locked.
+fn SavedCareer.is_in_locked_folder(self) -> Bool {
+  @locked_folder is some(locked) and io.stat(@folder) is some(now) and now.is_same_file(locked)
 }
 
-// Says whether a save that failed may have gone through. If it plainly didn't, the same bytes can
-// only turn up later because another copy has published that day, and shown its reports.
-fn may_hold(file: Path, contents: [u8]) -> Bool {
+// If a failed save plainly didn't go through, the same bytes can only turn up later because another
+// copy has published that day, and shown its reports. So they mustn't count as this copy's own.
+fn could_have_gone_through(failure: io.Error, file: Path, contents: [u8]) -> Bool {
+  if failure.reason is :changed { return false }
   (io.read(file) == contents) catch _ { true }
 }
 

@@ -87,7 +87,7 @@ test "a save that seemed to fail stands if a swapped folder has let another copy
   with_fault(:unsynced, () => first.publish([Forecast.even()]) catch _ {})
   io.rename("state", "elsewhere")
   io.make_folders("state")
-  io.copy_file("elsewhere/career", "state/career")
+  io.copy_file("elsewhere/career", saved_file)
   seen = reopened().career
   expect first.publish([only_at(:drongo, row(0, 60, 40, 0))]) fails io.Error {
     reason: :changed,
@@ -108,7 +108,7 @@ test "a career counts as changed if its folder is gone, or something else is in 
   match each(0..3) {
     0 => {}
     1 => io.save("state", "notes")
-    else => io.make_folders("state/career")
+    else => io.make_folders(saved_file)
   }
 
   before = (copy Fs.files, copy Fs.folders)
@@ -144,7 +144,7 @@ test "a file in the folder's place is refused" {
 
 test "a career that can't be read is refused, and isn't replaced" {
   _ = saved(Career.new(12))
-  Fs.denied = ["state/career"]
+  Fs.denied = [saved_file]
   expect reopened() fails :unreadable(_)
   Fs.denied = []
   expect reopened().career.value == Career.new(12)
@@ -159,9 +159,9 @@ test "a file that's cut short, or has any one byte changed, is refused and left 
     var changed = copy whole
     changed[at] ^= 1
     for damaged in [changed, copy whole[..at]] {
-      io.save("state/career", damaged)
+      io.save(saved_file, damaged)
       expect reopened() fails :damaged
-      expect io.read("state/career") == damaged and io.list_names("state") == ["career"]
+      expect io.read(saved_file) == damaged and io.list_names("state") == ["career"]
     }
   }
 }
