@@ -1,8 +1,9 @@
 // A mark for every beach on every day, and a closer look at one of them.
 import extra/tui { Frame, Style }
+import ../calls { Mark }
 import ../chances { Chances }
 import ../coast { Beach }
-import ../review { Mark, Review, verdict }
+import ../review { Review, verdict }
 import ../season { day_count }
 import ../surf { Surf, metres, size_of }
 import ./marks { mark_label, mark_style, mark_symbol, verdict_label, verdict_style }

@@ -1,6 +1,7 @@
 // How the review's marks and verdicts look.
 import extra/tui { Style }
-import ../review { Mark, Verdict }
+import ../calls { Mark }
+import ../review { Verdict }
 
 pub table mark_style(mark: Mark) -> Style {
   :sound         => Style { color: :numbered(41) }

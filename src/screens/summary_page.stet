@@ -1,7 +1,8 @@
 // The season's score and rank, and how often the published chances came true.
 import extra/tui { Frame, Style }
+import ../calls { Mark }
 import ../coast { Beach }
-import ../review { Band, Mark, Review, rank }
+import ../review { Band, Review, rank }
 import ../score { Points }
 import ./marks { mark_label, mark_style, mark_symbol }
 import ./paint { accent, bold, faint, plain, rule, signed }
