@@ -3,9 +3,10 @@ import extra/tui { Frame, Style }
 import ../calls { Mark }
 import ../chances { Chances }
 import ../coast { Beach }
-import ../review { Review, verdict }
+import ../review { Review }
 import ../season { day_count }
 import ../surf { Surf, metres, size_of }
+import ../verdicts { verdict }
 import ./marks { mark_label, mark_style, mark_symbol, verdict_label, verdict_style }
 import ./paint { bold, chances_bar, faint, plain, right_aligned, rule, surf_style }
 

@@ -1,7 +1,8 @@
 // The coastline as it really was, with each beach's habits below it.
 import extra/tui { Frame, Style }
 import ../coast { Beach, Habits, Mouth, Seabed }
-import ../review { Review, verdict }
+import ../review { Review }
+import ../verdicts { verdict }
 import ../weather { Direction }
 import ./marks { verdict_label, verdict_style }
 import ./paint { bold, centered, faint, plain }

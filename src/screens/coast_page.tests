@@ -1,6 +1,7 @@
 import extra/tui { Color }
 import ../chances { Chances }
-import ../review { Manner, Verdict, play, review_of_one_beach }
+import ../review { Manner, play, review_of_one_beach }
+import ../verdicts { Verdict }
 import ./reading { cells, drawn, words_at }
 
 // What's written in one beach's column of the page.

@@ -1,7 +1,7 @@
 // How the review's marks and verdicts look.
 import extra/tui { Style }
 import ../calls { Mark }
-import ../review { Verdict }
+import ../verdicts { Verdict }
 
 pub table mark_style(mark: Mark) -> Style {
   :sound         => Style { color: :numbered(41) }
@@ -29,12 +29,12 @@ pub table mark_label(mark: Mark) -> Str {
 
 // These have to fit below a bay on the map.
 pub table verdict_label(verdict: Verdict) -> Str {
-  :never_looked  => "never looked"
-  :barely_looked => "barely seen"
-  :well_read     => "well read"
-  :too_timid     => "too timid"
-  :too_sure      => "too sure"
-  :hit_and_miss  => "hit and miss"
+  :never_looked => "never looked"
+  :barely_seen  => "barely seen"
+  :well_read    => "well read"
+  :too_timid    => "too timid"
+  :too_sure     => "too sure"
+  :hit_and_miss => "hit and miss"
 }
 
 pub fn verdict_style(verdict: Verdict) -> Style {
@@ -42,7 +42,7 @@ pub fn verdict_style(verdict: Verdict) -> Style {
     :well_read => :sound
     :too_timid => :timid
     :too_sure => :overconfident
-    :never_looked | :barely_looked | :hit_and_miss => :missed
+    :never_looked | :barely_seen | :hit_and_miss => :missed
   }
 
   Style { ..mark_style(mark), bold: true }
