@@ -1,6 +1,5 @@
 // How each finished season of a career went, and how the seasons compare.
 import ./career { Career, Played }
-import ./coast { Beach }
 import ./review { Review }
 import ./score { Points }
 
@@ -41,7 +40,7 @@ pub fn outcomes_of(career: Career) -> List<Outcome> {
 
 fn Outcome.of(number: Size, played: Played) -> Outcome {
   Reveal { seed, points, judged } = Reveal.of(played)
-  calls = Beach.all.flat_map(beach => judged.calls_at(beach).filter(call => call.was_seen))
+  calls = judged.visited_calls()
   Outcome {
     number,
     seed,

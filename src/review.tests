@@ -1,6 +1,8 @@
-import ./chances { Chances }
+import ./chances { Chances, Percent }
 import ./helpers { Cuts, cut_row, only_at, row }
 import ./notebook { Entry, by_likeness, entries_for }
+import ./ranks { rank }
+import ./surf { Surf, size_of }
 import ./surfers { is_visited }
 import ./weather { Buoy, Morning }
 
@@ -53,24 +55,6 @@ test "playing the true odds earns the best score, with no call faulted" {
   expect review.calls.all(calls => calls.all(call => call.mark() is :sound | :unseen | :missed))
 }
 
-test "the bands count the chances at visited beaches only" {
-  review = review_of_one_row(1, :esky, row(0, 20, 80, 0))
-  sizes = review.truth.days.map(day => size_of(day.waves[3]))
-  bands = review.bands()
-  expect bands.map(band => (band.count, band.said))
-    == [(56, 0), (28, 560), (0, 0), (0, 0), (28, 2240)]
-  expect bands[1].came_true == sizes.count(size => size is :small)
-  expect bands[4].came_true == sizes.count(size => size is :good)
-}
-
-test "rank goes by the share of the best score" {
-  scores: List<Points> = [-500, 99, 100, 250, 400, 550, 1200]
-  expect scores.map(points => rank(points, 1000))
-    == [:blow_in, :blow_in, :grommet, :weekender, :local, :legend, :legend]
-  near_misses: List<Points> = [99.99, 249.99, 399.99, 549.99]
-  expect near_misses.map(points => rank(points, 1000)) == [:blow_in, :grommet, :weekender, :local]
-}
-
 // Scales each buoy's reading by the gains of the three most similar days, as a player might.
 fn from_notebook(entries: [Entry], morning: Morning) -> Chances {
   if entries.size < 3 { return row(15, 30, 40, 15) }
@@ -111,17 +95,4 @@ test "each call has its own day's numbers, odds and waves, and whether anyone we
       was_seen: is_visited(played.evenings[day].forecast, beach),
     })
   }
-}
-
-test "a chance on the edge of a band is counted in the right one" {
-  (chances, counts): (Chances, List<Int>) = each(
-    (row(14, 15, 54, 17), [28, 56, 28, 0, 0]),
-    (row(34, 0, 55, 11), [56, 28, 0, 28, 0]),
-    (row(35, 0, 65, 0), [56, 0, 28, 28, 0]),
-    (row(26, 0, 74, 0), [56, 28, 0, 28, 0]),
-    (row(25, 0, 75, 0), [56, 28, 0, 0, 28]),
-  )
-
-  review = review_of_one_row(1, :esky, chances)
-  expect review.bands().map(band => Int(band.count)) == counts
 }

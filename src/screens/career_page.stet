@@ -1,8 +1,8 @@
 // A row for each finished season, below how the seasons compare.
 import extra/tui { Frame, Style }
 import ../logbook { Logbook }
+import ../ranks { rank }
 import ../record { Outcome, Share, find_best, split_recent, total_share }
-import ../review { rank }
 import ./paint { accent, bold, faint, plain, right_aligned, rule, signed }
 
 const list_row = 7

@@ -1,8 +1,10 @@
 // The season's score and rank, and how often the published chances came true.
 import extra/tui { Frame, Style }
+import ../bands { Band, bands_of }
 import ../calls { Mark }
 import ../coast { Beach }
-import ../review { Band, Review, rank }
+import ../ranks { rank }
+import ../review { Review }
 import ../score { Points }
 import ./marks { mark_label, mark_style, mark_symbol }
 import ./paint { accent, bold, faint, plain, rule, signed }
@@ -21,7 +23,7 @@ pub fn draw(edit page: Frame, judged: Review, points: Points, seed: u32) {
   }
 
   rule(edit page, 8, "How often your chances came true, at the beaches that were visited")
-  for at, band in judged.bands() { draw_band(edit page, 10 + 2 * at, band) }
+  for at, band in bands_of(judged.visited_calls()) { draw_band(edit page, 10 + 2 * at, band) }
   page.put(
     2,
     21,
