@@ -14,7 +14,7 @@ limits src/main.stet
   only src/app, src/career may use src/season.Season.new, src/season.Season.publish
   only src/view may use src/app.App.advance, src/app.App.give_up
   only src/main may use src/view.stet
-  only src/review may use src/season.Season.revealed
+  only src/reveals may use src/season.Season.revealed
   only src/season may use src/coast.draw_coast, src/weather.Morning.draw
 
   // Before you list a new query of a season here, add it to `queries_keep_secrets`.

@@ -7,13 +7,13 @@ import ./career_folder { SavedCareer }
 import ./desk { Desk }
 import ./forecast { Forecast }
 import ./logbook { Logbook }
-import ./review { Review }
+import ./reveals { Reveal }
 import ./season { Season, day_count, is_same_sea }
 
 // Six digits are easy to pass on to a friend.
 pub const random_seeds = 1_000_000
 
-pub type Stage = morning | evening | over(Review)
+pub type Stage = morning | evening | over(Reveal)
 
 // A page that's open over the stage.
 pub type Overlay = notebook | help
@@ -36,11 +36,13 @@ pub type App {
   pub question: Question? = none,
   pub bookmark: Bookmark = Bookmark {},
 }
-  // A review is only ever of this season, once it's over.
+  // A reveal is only ever of this season, once it's over.
   claim match @stage {
     :morning => not @season.is_over()
     :evening => not @season.evenings.is_empty()
-    :over(judged) => @season.revealed() == judged.truth
+    :over(finished) => @season.revealed() == finished.truth
+      and finished.seed == @seed
+      and finished.points == @season.points()
   }
 
   // In a career, the season on the screen is the one that was saved, with no day more or less.
@@ -131,7 +133,11 @@ pub fn App.advance(edit self) {
       @desk = Desk.new()
       @stage = :evening
     }
-    :evening => @stage = if Review.of(@season) is some(judged) { :over(judged) } else { :morning }
+    :evening => @stage = if Reveal.of(@seed, @season) is some(finished) {
+      :over(finished)
+    } else {
+      :morning
+    }
     :over(_) => if edit @saved is some(kept) {
       kept.begin_season(fresh_seed(kept.career.value))
       prove kept.career.current.seed != @seed
@@ -142,7 +148,7 @@ pub fn App.advance(edit self) {
   }
 }
 
-// Publishes even tables for today and every day that's left, and opens the review.
+// Publishes even tables for today and every day that's left, and opens the reveal.
 pub fn App.give_up(edit self) {
   require @stage is :morning
   claim if fails { stays_put(old self, self) }
@@ -159,7 +165,7 @@ pub fn App.give_up(edit self) {
   if edit @saved is some(kept) { kept.publish(rest) }
   publish_each(edit @season, rest)
   @desk = Desk.new()
-  @stage = :over(Review.of(@season) else panic("every day has been published"))
+  @stage = :over(Reveal.of(@seed, @season) else panic("every day has been published"))
 }
 
 fn publish_each(edit season: Season, forecasts: [Forecast]) {

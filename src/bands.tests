@@ -1,11 +1,11 @@
 import ./chances { Chances }
 import ./helpers { row }
-import ./review { review_of_one_row }
+import ./reveals { reveal_of_one_row }
 
 test "the bands count the chances at visited beaches only" {
-  review = review_of_one_row(1, :esky, row(0, 20, 80, 0))
-  sizes = review.truth.days.map(day => size_of(day.waves[3]))
-  bands = bands_of(review.visited_calls())
+  finished = reveal_of_one_row(1, :esky, row(0, 20, 80, 0))
+  sizes = finished.truth.days.map(day => size_of(day.waves[3]))
+  bands = bands_of(finished.visited_calls())
   expect bands.map(band => (band.count, band.said))
     == [(56, 0), (28, 560), (0, 0), (0, 0), (28, 2240)]
   expect bands[1].came_true == sizes.count(size => size is :small)
@@ -21,6 +21,6 @@ test "a chance on the edge of a band is counted in the right one" {
     (row(25, 0, 75, 0), [56, 28, 0, 0, 28]),
   )
 
-  review = review_of_one_row(1, :esky, chances)
-  expect bands_of(review.visited_calls()).map(band => Int(band.count)) == counts
+  finished = reveal_of_one_row(1, :esky, chances)
+  expect bands_of(finished.visited_calls()).map(band => Int(band.count)) == counts
 }

@@ -1,7 +1,8 @@
 // The career page while it's open: the finished seasons, and the one that's picked.
 import ./bookmark { Bookmark }
 import ./career { Career }
-import ./record { Outcome, Reveal, outcomes_of, reveal_of }
+import ./record { Outcome, outcomes_of, reveal_of }
+import ./reveals { Reveal }
 
 // What grows with the career is Frozen, because the interface copies its state at every key.
 pub type Logbook {

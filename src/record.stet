@@ -1,6 +1,6 @@
 // How each finished season of a career went, and how the seasons compare.
 import ./career { Career, Played }
-import ./review { Review }
+import ./reveals { Reveal }
 import ./score { Points }
 
 const recent_seasons = 5
@@ -11,9 +11,6 @@ pub data Share { points: Points, best_points: Points } where best_points > 0
 
 // `number` counts from 1.
 pub data Outcome { number: Size, seed: u32, share: Share, sound_calls: Size, visited_calls: Size }
-
-// All that a finished season's three pages show.
-pub data Reveal { seed: u32, points: Points, judged: Review }
 
 pub fn Share.percent(self) -> Int {
   // It's rounded down, even below zero.
@@ -39,25 +36,23 @@ pub fn outcomes_of(career: Career) -> List<Outcome> {
 }
 
 fn Outcome.of(number: Size, played: Played) -> Outcome {
-  Reveal { seed, points, judged } = Reveal.of(played)
-  calls = judged.visited_calls()
+  finished = replay_to_reveal(played)
+  calls = finished.visited_calls()
   Outcome {
     number,
-    seed,
-    share: Share { points, best_points: judged.best_points },
+    seed: played.seed,
+    share: Share { points: finished.points, best_points: finished.best_points },
     sound_calls: calls.count(call => call.mark() is :sound),
     visited_calls: calls.size,
   }
 }
 
 pub fn reveal_of(career: Career, outcome: Outcome) -> Reveal {
-  Reveal.of(career.finished()[outcome.number - 1])
+  replay_to_reveal(career.finished()[outcome.number - 1])
 }
 
-fn Reveal.of(played: Played) -> Reveal {
-  season = played.replay()
-  judged = Review.of(season) else panic("the season is finished")
-  Reveal { seed: played.seed, points: season.points(), judged }
+fn replay_to_reveal(played: Played) -> Reveal {
+  Reveal.of(played.seed, played.replay()) else panic("the season is finished")
 }
 
 // Returns the position of the highest exact share, the first in a tie.

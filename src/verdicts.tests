@@ -1,7 +1,7 @@
 import ./calls { seen }
 import ./chances { Chances }
 import ./helpers { row }
-import ./review { review_of_one_row }
+import ./reveals { reveal_of_one_row }
 
 test "a beach's verdict needs seven visits, and leaves out the days when nobody went" {
   timid = seen(row(20, 20, 40, 20), row(0, 0, 100, 0))
@@ -64,6 +64,6 @@ test "a remedy is tried on every visited call, whatever its mark, and on no othe
 test "a remedy's gain is in ten-thousandths of a point" {
   (seed, said, lean, gain): (Int, Chances, Lean, Int) =
     each((31, row(10, 20, 30, 40), :hedge, -9_8000), (7, row(20, 40, 20, 20), :bolder, 6_8400))
-  review = review_of_one_row(seed, :drongo, said)
-  expect gain_from(review.calls_at(:drongo), lean) == gain
+  finished = reveal_of_one_row(seed, :drongo, said)
+  expect gain_from(finished.calls_at(:drongo), lean) == gain
 }

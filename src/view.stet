@@ -7,7 +7,7 @@ import ./bookmark { Bookmark, Chapter }
 import ./desk { Desk }
 import ./logbook { Logbook }
 import ./notebook { entries_for }
-import ./review { Review }
+import ./reveals { Reveal }
 import ./score { Points }
 import ./screens/calls_page
 import ./screens/career_page
@@ -36,7 +36,7 @@ pub fn show(edit game: App) {
       (none, _) if game.logbook is not none => show_career(edit game)
       (none, :morning) => show_morning(edit game)
       (none, :evening) => show_evening(edit game)
-      (none, :over(judged)) => show_review(edit game, judged)
+      (none, :over(finished)) => show_reveal(edit game, finished)
     }
 
     if ui.is_pressed(:char('?')) { game.overlay = :help }
@@ -153,18 +153,16 @@ fn show_evening(edit game: App) {
   if ui.is_pressed(:char(' ')) { advance(edit game) }
 }
 
-fn show_review(edit game: App, judged: Review) {
+fn show_reveal(edit game: App, finished: Reveal) {
   var hints: List<(Str, Str)> = [("N", "new season"), ("q", "quit")]
   offer_career(edit game, edit hints)
-  show_reveal(judged, game.season.points(), game.seed, edit game.bookmark, hints, game.save_failure)
+  show_reveal_pages(finished, edit game.bookmark, hints, game.save_failure)
   if ui.is_pressed(:char('N')) { advance(edit game) }
 }
 
 // Shows a finished season's three pages, and takes the keys that move around them.
-fn show_reveal(
-  judged: Review,
-  points: Points,
-  seed: u32,
+fn show_reveal_pages(
+  finished: Reveal,
   edit place: Bookmark,
   other_hints: [(Str, Str)],
   save_failure: FsError? = none,
@@ -172,11 +170,11 @@ fn show_reveal(
   var hints: List<(Str, Str)> = [("Space", "next page")]
   if place.chapter is :calls { hints.insert(0, ("arrows", "pick a call")) }
   heading = "{place.chapter.title} ({Int(place.chapter) + 1} of {Chapter.all.size})"
-  show_page(points, heading, hints + other_hints, (edit page) => {
+  show_page(finished.points, heading, hints + other_hints, (edit page) => {
     match place.chapter {
-      :coastline => coast_page.draw(edit page, judged)
-      :calls => calls_page.draw(edit page, judged, place.beach, place.day)
-      :summary => summary_page.draw(edit page, judged, points, seed)
+      :coastline => coast_page.draw(edit page, finished)
+      :calls => calls_page.draw(edit page, finished, place.beach, place.day)
+      :summary => summary_page.draw(edit page, finished)
     }
 
     if save_failure is some(reason) { save_failure_bar(edit page, reason) }
@@ -203,7 +201,7 @@ fn show_career(edit game: App) {
   points = game.season.points()
   edit book = game.logbook else panic("the career page is open")
   if book.opened is some(past) {
-    show_reveal(past.judged, past.points, past.seed, edit book.bookmark, [("Esc", "back")])
+    show_reveal_pages(past, edit book.bookmark, [("Esc", "back")])
     if ui.is_pressed(:escape) { book.opened = none }
     return
   }

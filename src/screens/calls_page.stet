@@ -3,7 +3,7 @@ import extra/tui { Frame, Style }
 import ../calls { Mark }
 import ../chances { Chances }
 import ../coast { Beach }
-import ../review { Review }
+import ../reveals { Reveal }
 import ../season { day_count }
 import ../surf { Surf, metres, size_of }
 import ../verdicts { verdict }
@@ -11,12 +11,12 @@ import ./marks { mark_label, mark_style, mark_symbol, verdict_label, verdict_sty
 import ./paint { bold, chances_bar, faint, plain, right_aligned, rule, surf_style }
 
 // `day` counts from 0.
-pub fn draw(edit page: Frame, judged: Review, chosen: Beach, day: Size) {
+pub fn draw(edit page: Frame, finished: Reveal, chosen: Beach, day: Size) {
   page.put(2, 2, "day", faint)
   for first in 0..day_count by 7 { page.put(day_column(first), 2, "{first + 1}", faint) }
   for at, beach in Beach.all {
     row = 3 + 2 * at
-    calls = judged.calls_at(beach)
+    calls = finished.calls_at(beach)
     page.put(2, row, beach.title, bold)
     judgement = verdict(calls)
     page.put(3, row + 1, verdict_label(judgement), verdict_style(judgement))
@@ -31,14 +31,14 @@ pub fn draw(edit page: Frame, judged: Review, chosen: Beach, day: Size) {
     page.append("{mark_symbol(mark)} {mark_label(mark)}   ", mark_style(mark))
   }
 
-  draw_call(edit page, judged, chosen, day)
+  draw_call(edit page, finished, chosen, day)
 }
 
 fn day_column(day: Size) -> Int { 18 + 2 * day + day / 7 }
 
-fn draw_call(edit page: Frame, judged: Review, beach: Beach, day: Size) {
-  call = judged.calls_at(beach)[day]
-  today = judged.truth.days[day].conditions
+fn draw_call(edit page: Frame, finished: Reveal, beach: Beach, day: Size) {
+  call = finished.calls_at(beach)[day]
+  today = finished.truth.days[day].conditions
   outcome = size_of(call.waves)
   rule(edit page, 17, "{beach.title}, day {day + 1}: {mark_label(call.mark())}")
   page.put(2, 18, "{metres(today.swell.height)} from {today.swell.direction.label}, ", plain)

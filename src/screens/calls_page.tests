@@ -1,7 +1,7 @@
 import extra/term_ui as ui
 import extra/tui { Color }
 import ../helpers { row }
-import ../review { Manner, review_of_one_beach }
+import ../reveals { Manner, reveal_of_one_beach }
 import ./reading { colors_of, drawn, words_at }
 
 table look_of(mark: Mark) -> (Str, Str) {
@@ -15,11 +15,11 @@ table look_of(mark: Mark) -> (Str, Str) {
 test "each beach has its verdict, and a mark for each day that the key explains" {
   (manner, expected): (Manner, Text) =
     each((:honest, "well read"), (:hedging, "too timid"), (:reckless, "too sure"))
-  judged = review_of_one_beach(:esky, manner)
-  page = drawn((edit blank) => draw(edit blank, judged, :drongo, 0))
+  finished = reveal_of_one_beach(:esky, manner)
+  page = drawn((edit blank) => draw(edit blank, finished, :drongo, 0))
   expect words_at(page, 15) == "● sound ▼ timid ▲ overconfident · nobody went * good surf missed"
   for at, beach in Beach.all {
-    marks = judged.calls_at(beach).map(call => look_of(call.mark()).0)
+    marks = finished.calls_at(beach).map(call => look_of(call.mark()).0)
     expect words_at(page, 3 + 2 * at) == "{beach.title} {marks.join(" ")}"
     expect words_at(page, 4 + 2 * at) == if beach is :esky { expected } else { "never looked" }
   }
@@ -35,24 +35,24 @@ test "a mark, its key and its verdict share a colour" {
     (:reckless, "▲", :numbered(203)),
   )
 
-  judged = review_of_one_beach(:esky, manner)
-  page = drawn((edit blank) => draw(edit blank, judged, :drongo, 0))
+  finished = reveal_of_one_beach(:esky, manner)
+  page = drawn((edit blank) => draw(edit blank, finished, :drongo, 0))
   expect colors_of(page, 15, symbol) == [color]
   expect colors_of(page, 9, symbol).has(color)
     and colors_of(page, 9, symbol).all(other => other == color)
-  expect colors_of(page, 10, verdict_label(verdict(judged.calls_at(:esky)))) == [color]
+  expect colors_of(page, 10, verdict_label(verdict(finished.calls_at(:esky)))) == [color]
 }
 
 test "the chosen call is picked out, and set beside its odds and its day" {
-  judged = review_of_one_beach(:esky, each(Manner.hedging, :reckless))
+  finished = reveal_of_one_beach(:esky, each(Manner.hedging, :reckless))
   beach = each(Beach.esky, :drongo)
-  for day, call in judged.calls_at(beach) {
-    page = drawn((edit blank) => draw(edit blank, judged, beach, day))
+  for day, call in finished.calls_at(beach) {
+    page = drawn((edit blank) => draw(edit blank, finished, beach, day))
     (symbol, label) = look_of(call.mark())
     expect ui.highlighted_text(page).trim() == symbol
     expect words_at(page, 17).contains(" {beach.title}, day {day + 1}: {label} ")
 
-    today = judged.truth.days[day].conditions
+    today = finished.truth.days[day].conditions
     expect words_at(page, 18)
       == "{metres(today.swell.height)} from {today.swell.direction.label}, {today.tide.name} tide, "
         + "wind from {today.wind.label}. "

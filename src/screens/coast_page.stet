@@ -1,7 +1,7 @@
 // The coastline as it really was, with each beach's habits below it.
 import extra/tui { Frame, Style }
 import ../coast { Beach, Habits, Mouth, Seabed }
-import ../review { Review }
+import ../reveals { Reveal }
 import ../verdicts { verdict }
 import ../weather { Direction }
 import ./marks { verdict_label, verdict_style }
@@ -81,9 +81,9 @@ table seabed_label(seabed: Seabed) -> Str {
   :canyon => "canyon"
 }
 
-pub fn draw(edit page: Frame, judged: Review) {
+pub fn draw(edit page: Frame, finished: Reveal) {
   for at, beach in Beach.all {
-    habits = judged.truth.coast[at]
+    habits = finished.truth.coast[at]
     left = 1 + bay_columns * at
     middle = left + bay_columns / 2
     draw_bay(edit page, left, habits)
@@ -99,7 +99,7 @@ pub fn draw(edit page: Frame, judged: Review) {
     centered(edit page, middle, 15, "{habits.mouth.name} bay", plain)
     centered(edit page, middle, 16, seabed_label(habits.seabed), plain)
 
-    calls = judged.calls_at(beach)
+    calls = finished.calls_at(beach)
     visits = calls.count(call => call.was_seen)
     centered(edit page, middle, 18, visits.with_noun("visit", "visits"), faint)
     judgement = verdict(calls)

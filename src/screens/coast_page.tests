@@ -1,6 +1,6 @@
 import extra/tui { Color }
 import ../chances { Chances }
-import ../review { Manner, play, review_of_one_beach }
+import ../reveals { Manner, play, reveal_of_one_beach }
 import ../verdicts { Verdict }
 import ./reading { cells, drawn, words_at }
 
@@ -19,9 +19,9 @@ fn land(picture: [List<Char>], from: Size, to: Size) -> Int {
 const open_beach = Habits { facing: :south, mouth: :wide, seabed: :sand, tide: :low, wind: :north }
 
 test "each beach has its own bay, with its true habits below it" {
-  (_, judged) = play(each(0..5), (_, _) => Chances.even())
-  page = drawn((edit blank) => draw(edit blank, judged))
-  for at, habits in judged.truth.coast {
+  (_, finished) = play(each(0..5), (_, _) => Chances.even())
+  page = drawn((edit blank) => draw(edit blank, finished))
+  for at, habits in finished.truth.coast {
     expect below(page, at, 2).contains(Beach.all[at].title)
     expect List.filled_by(5, line => below(page, at, 12 + line)) == [
       match habits.facing {
@@ -83,7 +83,7 @@ test "shoals and canyons are drawn as the key says" {
   picture = bay_picture(Habits { ..open_beach, seabed })
   expect picture.any(line => line.has('^')) == (seabed is :shoal)
   expect picture.any(line => line.has('▒')) == (seabed is :canyon)
-  page = drawn((edit blank) => draw(edit blank, review_of_one_beach(:esky, :honest)))
+  page = drawn((edit blank) => draw(edit blank, reveal_of_one_beach(:esky, :honest)))
   expect page.text().contains("A canyon ▒ boosts a swell, and a shoal ^ saps it.")
 }
 
@@ -103,9 +103,9 @@ test "the verdict below a beach says how it was forecast" {
     (:brief, "barely seen"),
   )
 
-  judged = review_of_one_beach(:esky, manner)
-  page = drawn((edit blank) => draw(edit blank, judged))
-  visits = judged.calls_at(:esky).count(call => call.was_seen)
+  finished = reveal_of_one_beach(:esky, manner)
+  page = drawn((edit blank) => draw(edit blank, finished))
+  visits = finished.calls_at(:esky).count(call => call.was_seen)
   for at, beach in Beach.all {
     expect (below(page, at, 18), below(page, at, 19))
       == if beach is :esky { ("{visits} visits", expected) } else { ("0 visits", "never looked") }

@@ -1,4 +1,4 @@
-// How the review's marks and verdicts look.
+// How the reveal's marks and verdicts look.
 import extra/tui { Style }
 import ../calls { Mark }
 import ../verdicts { Verdict }

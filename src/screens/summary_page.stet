@@ -4,26 +4,25 @@ import ../bands { Band, bands_of }
 import ../calls { Mark }
 import ../coast { Beach }
 import ../ranks { rank }
-import ../review { Review }
-import ../score { Points }
+import ../reveals { Reveal }
 import ./marks { mark_label, mark_style, mark_symbol }
 import ./paint { accent, bold, faint, plain, rule, signed }
 
-pub fn draw(edit page: Frame, judged: Review, points: Points, seed: u32) {
+pub fn draw(edit page: Frame, finished: Reveal) {
   page.put(2, 2, "The locals call you a ", plain)
-  page.append(rank(points, judged.best_points).title, Style { ..accent, bold: true })
-  page.put(2, 4, "You scored {signed(points)}.", bold)
-  page.put(2, 5, "The true odds would have scored {signed(judged.best_points)}.", plain)
-  page.put(2, 6, "To replay this season, pass --seed {seed}", faint)
+  page.append(rank(finished.points, finished.best_points).title, Style { ..accent, bold: true })
+  page.put(2, 4, "You scored {signed(finished.points)}.", bold)
+  page.put(2, 5, "The true odds would have scored {signed(finished.best_points)}.", plain)
+  page.put(2, 6, "To replay this season, pass --seed {finished.seed}", faint)
 
   for at, mark in Mark.all {
-    count = Beach.all.sum(beach => judged.calls_at(beach).count(call => call.mark() == mark))
+    count = Beach.all.sum(beach => finished.calls_at(beach).count(call => call.mark() == mark))
     page.put(52, 2 + at, "{count}".pad_start(3), bold)
     page.append(" {mark_symbol(mark)} {mark_label(mark)}", mark_style(mark))
   }
 
   rule(edit page, 8, "How often your chances came true, at the beaches that were visited")
-  for at, band in bands_of(judged.visited_calls()) { draw_band(edit page, 10 + 2 * at, band) }
+  for at, band in bands_of(finished.visited_calls()) { draw_band(edit page, 10 + 2 * at, band) }
   page.put(
     2,
     21,

@@ -1,5 +1,5 @@
 import ../helpers { Cuts, cut_row, row }
-import ../review { Manner, play, review_of_one_beach, review_of_one_row }
+import ../reveals { Manner, play, reveal_of_one_beach, reveal_of_one_row, with_points }
 import ../surf { Surf }
 import ./reading { drawn, words_at }
 
@@ -12,18 +12,19 @@ test "the summary ranks the score against the true odds' score" {
     (56, "Legend of the Coast"),
   )
 
-  judged = review_of_one_beach(:esky, :honest)
-  points = (judged.best_points * percent).div(100, :down)
-  page = drawn((edit blank) => draw(edit blank, judged, points, 3))
+  finished = reveal_of_one_beach(:esky, :honest)
+  points = (finished.best_points * percent).div(100, :down)
+  page = drawn((edit blank) => draw(edit blank, with_points(finished, points)))
   expect words_at(page, 2, 0, 50) == "The locals call you a {title}"
   expect words_at(page, 4, 0, 50) == "You scored {signed(points)}."
-  expect words_at(page, 5, 0, 50) == "The true odds would have scored {signed(judged.best_points)}."
+  expect words_at(page, 5, 0, 50)
+    == "The true odds would have scored {signed(finished.best_points)}."
 }
 
 test "the summary counts each mark" {
-  judged = review_of_one_beach(:esky, each(Manner.all))
-  page = drawn((edit blank) => draw(edit blank, judged, 0, 3))
-  marks = Beach.all.flat_map(beach => judged.calls_at(beach).map(call => call.mark()))
+  finished = reveal_of_one_beach(:esky, each(Manner.all))
+  page = drawn((edit blank) => draw(edit blank, finished))
+  marks = Beach.all.flat_map(beach => finished.calls_at(beach).map(call => call.mark()))
   lines: List<(Mark, Text)> = [
     (:sound, "● sound"),
     (:timid, "▼ timid"),
@@ -44,8 +45,8 @@ test "a band shows what was said above what came true" {
 }
 
 test "the bands run from the lowest chances to the highest, each with its own count" {
-  judged = review_of_one_row(1, :esky, row(5, 20, 75, 0))
-  page = drawn((edit blank) => draw(edit blank, judged, 0, 1))
+  finished = reveal_of_one_row(1, :esky, row(5, 20, 75, 0))
+  page = drawn((edit blank) => draw(edit blank, finished))
   expect List.filled_by(5, at => words_at(page, 10 + 2 * at, 0, 80)) == [
     "0-14% you said 2% ▒",
     "15-34% you said 20% {"▒".repeat(10)}",
@@ -58,8 +59,8 @@ test "the bands run from the lowest chances to the highest, each with its own co
 }
 
 test "each band speaks only of the chances at visited beaches" (seed: u32, cuts: [Cuts; 6]) {
-  (played, judged) = play(seed, (_, beach) => cut_row(cuts[Int(beach)]))
-  page = drawn((edit blank) => draw(edit blank, judged, 0, seed))
+  (played, finished) = play(seed, (_, beach) => cut_row(cuts[Int(beach)]))
+  page = drawn((edit blank) => draw(edit blank, finished))
   visited = Beach.all.filter(beach => played.evenings[0].report(beach) is not none)
   said = visited.flat_map(beach => Surf.all.map(size => cut_row(cuts[Int(beach)]).percent(size)))
   for at, (low, high) in [(0, 14), (15, 34), (35, 54), (55, 74), (75, 100)] {

@@ -1,21 +1,25 @@
-// Judges a finished season's forecasts against what was hidden.
+// All that a finished season's three pages show, whether it has just ended or is long past.
 import ./calls { Call }
 import ./coast { Beach }
 import ./forecast { Forecast }
 import ./score { Points }
 import ./season { Season, Truth }
 
-// `best_points` is the score for publishing the true odds every day.
-pub type Review {
+pub type Reveal {
+  pub readonly seed: u32,
   pub readonly truth: Truth,
+  pub readonly points: Points,
+  // The score for publishing the true odds every day.
   pub readonly best_points: Points,
   calls: List<List<Call>>,
 }
 
 // Returns none until the season is over.
-pub fn Review.of(played: Season) -> Review? {
-  claim if result is some(judged) {
-    played.revealed() == judged.truth
+pub fn Reveal.of(seed: u32, played: Season) -> Reveal? {
+  claim if result is some(finished) {
+    played.revealed() == finished.truth
+      and finished.seed == seed
+      and finished.points == played.points()
   } else {
     not played.is_over()
   }
@@ -38,12 +42,12 @@ pub fn Review.of(played: Season) -> Review? {
     best_points += day.evening(best).points()
   }
 
-  Review { truth, best_points, calls }
+  Reveal { seed, truth, points: played.points(), best_points, calls }
 }
 
 // There's one for each day, in order.
-pub fn Review.calls_at(self, beach: Beach) -> [Call] { @calls[Int(beach)] }
+pub fn Reveal.calls_at(self, beach: Beach) -> [Call] { @calls[Int(beach)] }
 
-pub fn Review.visited_calls(self) -> List<Call> {
+pub fn Reveal.visited_calls(self) -> List<Call> {
   @calls.flat_map(calls => calls.filter(call => call.was_seen))
 }

@@ -6,30 +6,33 @@ import ./surf { Surf, size_of }
 import ./surfers { is_visited }
 import ./weather { Buoy, Morning }
 
-pub fn play(seed: Int, forecaster: fn(Season, Beach) -> Chances) -> (Season, Review) {
+pub fn play(seed: Int, forecaster: fn(Season, Beach) -> Chances) -> (Season, Reveal) {
   var played = Season.new(seed)
   while not played.is_over() {
-    expect Review.of(played) is none
+    expect Reveal.of(u32(seed), played) is none
     var draft = Forecast.even()
     for beach in Beach.all { draft.at(beach) = forecaster(played, beach) }
     played.publish(draft)
   }
 
-  review = Review.of(played) else panic("the season is over")
-  (played, review)
+  finished = Reveal.of(u32(seed), played) else panic("the season is over")
+  (played, finished)
 }
 
-// Reviews a season in which one beach had this row every day, and the rest were even.
-pub fn review_of_one_row(seed: Int, chosen: Beach, chances: Chances) -> Review {
+// The reveal of a season in which one beach had this row every day, and the rest were even.
+pub fn reveal_of_one_row(seed: Int, chosen: Beach, chances: Chances) -> Reveal {
   play(seed, (_, beach) => only_at(chosen, chances).at(beach)).1
 }
 
+pub fn with_points(finished: Reveal, points: Points) -> Reveal { Reveal { ..finished, points } }
+
 pub type Manner = honest | hedging | reckless | brief
 
-// Reviews a season in which one beach was forecast in this manner, and nobody was sent elsewhere.
-pub fn review_of_one_beach(chosen: Beach, manner: Manner) -> Review {
+// The reveal of a season in which one beach was forecast in this manner, and nobody was sent
+// elsewhere.
+pub fn reveal_of_one_beach(chosen: Beach, manner: Manner) -> Reveal {
   (_, first) = play(3, (_, _) => Chances.even())
-  (_, review) = play(3, (now, beach) => {
+  (_, finished) = play(3, (now, beach) => {
     if beach != chosen { return Chances.even() }
     odds = first.truth.coast[Int(beach)].true_odds(now.morning())
     match manner {
@@ -43,16 +46,16 @@ pub fn review_of_one_beach(chosen: Beach, manner: Manner) -> Review {
     }
   })
 
-  review
+  finished
 }
 
 test "playing the true odds earns the best score, with no call faulted" {
   seed = each(0..5)
   (_, first) = play(seed, (_, _) => Chances.even())
-  (played, review) =
+  (played, finished) =
     play(seed, (now, beach) => first.truth.coast[Int(beach)].true_odds(now.morning()))
   expect played.points() == first.best_points
-  expect review.calls.all(calls => calls.all(call => call.mark() is :sound | :unseen | :missed))
+  expect finished.calls.all(calls => calls.all(call => call.mark() is :sound | :unseen | :missed))
 }
 
 // Scales each buoy's reading by the gains of the three most similar days, as a player might.
@@ -72,11 +75,11 @@ fn from_notebook(entries: [Entry], morning: Morning) -> Chances {
 test "learning from the notebook pays, and a fixed guess doesn't" {
   var learned: Points = 0, guessed: Points = 0, best: Points = 0
   for seed in 0..20 {
-    (learner, review) =
+    (learner, finished) =
       play(seed, (now, beach) => from_notebook(entries_for(now.evenings, beach), now.morning()))
     learned += learner.points()
     guessed += play(seed, (_, _) => row(20, 40, 30, 10)).0.points()
-    best += review.best_points
+    best += finished.best_points
   }
 
   expect rank(guessed, best) == :blow_in and learned * 4 > best
@@ -86,12 +89,13 @@ test "each call has its own day's numbers, odds and waves, and whether anyone we
   seed: u32,
   cuts: [Cuts; 6],
 ) {
-  (played, review) = play(seed, (now, beach) => cut_row(cuts[(now.evenings.size + Int(beach)) % 6]))
+  (played, finished) =
+    play(seed, (now, beach) => cut_row(cuts[(now.evenings.size + Int(beach)) % 6]))
   for at, beach in Beach.all {
-    expect review.calls_at(beach) == List.filled_by(28, day => Call {
+    expect finished.calls_at(beach) == List.filled_by(28, day => Call {
       said: cut_row(cuts[(day + at) % 6]),
-      odds: review.truth.coast[at].true_odds(review.truth.days[day].morning),
-      waves: review.truth.days[day].waves[at],
+      odds: finished.truth.coast[at].true_odds(finished.truth.days[day].morning),
+      waves: finished.truth.days[day].waves[at],
       was_seen: is_visited(played.evenings[day].forecast, beach),
     })
   }
