@@ -6,7 +6,7 @@ import ./career { Career, carries_on, is_replay }
 import ./career_folder { SavedCareer }
 import ./desk { Desk }
 import ./forecast { Forecast }
-import ./logbook { Logbook }
+import ./career_list { CareerList }
 import ./reveals { Reveal }
 import ./season { Season, day_count, is_same_sea }
 
@@ -31,7 +31,7 @@ pub type App {
   pub save_failure: FsError? = none,
   pub desk: Desk,
   // The career page, if it's open. The help page can open over it.
-  pub logbook: Logbook? = none,
+  pub career_list: CareerList? = none,
   pub overlay: Overlay? = none,
   pub question: Question? = none,
   pub bookmark: Bookmark = Bookmark {},

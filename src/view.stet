@@ -5,7 +5,7 @@ import extra/tui { Frame }
 import ./app { App }
 import ./bookmark { Bookmark, Chapter }
 import ./desk { Desk }
-import ./logbook { Logbook }
+import ./career_list { CareerList }
 import ./notebook { entries_for }
 import ./reveals { Reveal }
 import ./score { Points }
@@ -33,7 +33,7 @@ pub fn show(edit game: App) {
     match (game.overlay, game.stage) {
       (some(:help), _) => show_help(edit game)
       (some(:notebook), _) => show_notebook(edit game)
-      (none, _) if game.logbook is not none => show_career(edit game)
+      (none, _) if game.career_list is not none => show_career(edit game)
       (none, :morning) => show_morning(edit game)
       (none, :evening) => show_evening(edit game)
       (none, :over(finished)) => show_reveal(edit game, finished)
@@ -194,24 +194,24 @@ fn show_reveal_pages(
 fn offer_career(edit game: App, edit hints: List<(Str, Str)>) {
   kept = game.saved else return
   hints.insert(hints.size - 1, ("c", "career"))
-  if ui.is_pressed(:char('c')) { game.logbook = Logbook.of(kept.career) }
+  if ui.is_pressed(:char('c')) { game.career_list = CareerList.of(kept.career) }
 }
 
 fn show_career(edit game: App) {
   points = game.season.points()
-  edit book = game.logbook else panic("the career page is open")
-  if book.opened is some(past) {
-    show_reveal_pages(past, edit book.bookmark, [("Esc", "back")])
-    if ui.is_pressed(:escape) { book.opened = none }
+  edit list = game.career_list else panic("the career page is open")
+  if list.opened is some(past) {
+    show_reveal_pages(past, edit list.bookmark, [("Esc", "back")])
+    if ui.is_pressed(:escape) { list.opened = none }
     return
   }
 
   hints = [("↑ ↓", "season"), ("Enter", "open"), ("Esc", "back")]
-  show_page(points, "Your career", hints, (edit page) => career_page.draw(edit page, book))
-  if ui.is_pressed(:up) { book.move_down(-1) }
-  if ui.is_pressed(:down) { book.move_down(1) }
-  if ui.is_pressed(:enter) { book.open_row() }
-  if ui.is_pressed(:escape) { game.logbook = none }
+  show_page(points, "Your career", hints, (edit page) => career_page.draw(edit page, list))
+  if ui.is_pressed(:up) { list.move_down(-1) }
+  if ui.is_pressed(:down) { list.move_down(1) }
+  if ui.is_pressed(:enter) { list.open_row() }
+  if ui.is_pressed(:escape) { game.career_list = none }
 }
 
 // Shows a page between the title and the keys, in the middle of the window.

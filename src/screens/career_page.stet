@@ -1,6 +1,6 @@
 // A row for each finished season, below how the seasons compare.
 import extra/tui { Frame, Style }
-import ../logbook { Logbook }
+import ../career_list { CareerList }
 import ../ranks { rank }
 import ../record { Outcome, Share, find_best, split_recent, total_share }
 import ./paint { accent, bold, faint, plain, right_aligned, rule, signed }
@@ -8,15 +8,15 @@ import ./paint { accent, bold, faint, plain, right_aligned, rule, signed }
 const list_row = 7
 const visible_rows = 15
 
-pub fn draw(edit page: Frame, book: Logbook) {
-  if book.outcomes.is_empty() {
+pub fn draw(edit page: Frame, list: CareerList) {
+  if list.outcomes.is_empty() {
     page.put(2, 2, "No season is finished yet.", bold)
     page.put(2, 3, "A season joins your record when its last day is published.", plain)
     return
   }
 
-  draw_comparison(edit page, book.outcomes.value)
-  count = book.outcomes.size
+  draw_comparison(edit page, list.outcomes.value)
+  count = list.outcomes.size
   rule(edit page, list_row - 2, "{count.with_noun("season", "seasons")}, newest first")
   draw_cells(
     edit page,
@@ -26,9 +26,9 @@ pub fn draw(edit page: Frame, book: Logbook) {
   )
 
   // The picked row stays in the middle, except near the ends of the list.
-  top = (book.row - visible_rows / 2).clamp(0, max(count - visible_rows, 0))
+  top = (list.row - visible_rows / 2).clamp(0, max(count - visible_rows, 0))
   for row in top..min(top + visible_rows, count) {
-    draw_outcome(edit page, list_row + row - top, book.at_row(row), is_picked: row == book.row)
+    draw_outcome(edit page, list_row + row - top, list.at_row(row), is_picked: row == list.row)
   }
 
   page.put(
