@@ -4,9 +4,9 @@ import system { FsError }
 import ./bookmark { Bookmark }
 import ./career { Career, carries_on, is_replay }
 import ./career_folder { SavedCareer }
+import ./career_list { CareerList }
 import ./desk { Desk }
 import ./forecast { Forecast }
-import ./career_list { CareerList }
 import ./reveals { Reveal }
 import ./season { Season, day_count, is_same_sea }
 

@@ -2,11 +2,7 @@
 import ./coast { Beach, beach_count }
 import ./season { day_count }
 
-pub table Chapter | title: Str {
-  coastline       | "The coastline"
-  calls           | "Your calls"
-  summary         | "Your season"
-}
+pub type Chapter = coastline | calls | summary
 
 // `day` counts from 0.
 pub data Bookmark { chapter: Chapter = :coastline, beach: Beach = :drongo, day: Size = 0 }

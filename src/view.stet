@@ -1,23 +1,21 @@
 // Which screen is shown, and what each key does there.
-import system { FsError }
+import io
 import extra/term_ui as ui
 import extra/tui { Frame }
 import ./app { App }
-import ./bookmark { Bookmark, Chapter }
-import ./desk { Desk }
+import ./bookmark { Bookmark }
 import ./career_list { CareerList }
+import ./desk { Desk }
 import ./notebook { entries_for }
 import ./reveals { Reveal }
 import ./score { Points }
-import ./screens/calls_page
 import ./screens/career_page
-import ./screens/coast_page
 import ./screens/evening_page
 import ./screens/help_page
 import ./screens/morning_page
 import ./screens/notebook_page
 import ./screens/paint { key_bar, page_columns, page_rows, save_failure_bar, title_bar }
-import ./screens/summary_page
+import ./screens/reveal_pages
 import ./season { day_count }
 
 // This runs again after every key or timer, so the state changes only inside a handler.
@@ -52,14 +50,10 @@ pub fn show(edit game: App) {
   })
 }
 
-fn advance(edit game: App) {
+// If the step can't be saved, the game stays where it was, and remembers why.
+fn take_step(edit game: App, step: fn(edit App) fails io.Error) {
   game.save_failure = none
-  game.advance() catch e { game.save_failure = e.reason }
-}
-
-fn give_up(edit game: App) {
-  game.save_failure = none
-  game.give_up() catch e { game.save_failure = e.reason }
+  step(edit game) catch e { game.save_failure = e.reason }
 }
 
 fn confirm_quit(edit game: App) {
@@ -76,7 +70,7 @@ fn confirm_give_up(edit game: App) {
     ui.text("Today and every day that's left will be published as even tables.")
     if ui.is_pressed(:char('y'), help: "give up") {
       game.question = none
-      give_up(edit game)
+      take_step(edit game, App.give_up)
     }
 
     offer_to_keep_playing(edit game)
@@ -103,27 +97,25 @@ fn show_help(edit game: App) {
 
 fn show_morning(edit game: App) {
   heading = "Morning of day {game.season.evenings.size + 1} of {day_count}"
-  var hints: List<(Str, Str)> = [
+  hints: List<(Str, Str)> = [
     ("0-9", "tens"),
     ("+ -", "five"),
     ("Enter", "publish"),
     ("n", "notebook"),
     ("?", "help"),
-    ("q", "quit"),
   ]
-  offer_career(edit game, edit hints)
-  show_page(game.season.points(), heading, hints, (edit page) => {
+  show_stage(game, heading, hints + leaving_hints(game), (edit page) => {
     morning = game.season.morning()
     beach = game.desk.beach
     morning_page.draw(edit page, morning, game.desk)
     notebook_page.draw_summary(edit page, beach, entries_for(game.season.evenings, beach), morning)
-    if game.save_failure is some(reason) { save_failure_bar(edit page, reason) }
   })
 
   desk_keys(edit game.desk)
+  career_key(edit game)
   if ui.is_pressed(:char('n')) { game.overlay = :notebook }
   if ui.is_pressed(:char('G')) { game.question = :give_up }
-  if ui.is_pressed(:enter) { advance(edit game) }
+  if ui.is_pressed(:enter) { take_step(edit game, App.advance) }
 }
 
 fn show_notebook(edit game: App) {
@@ -140,68 +132,32 @@ fn show_evening(edit game: App) {
   _ = ui.every("waves", 120ms)
   time = ui.elapsed()
   day = game.season.evenings.size
-  show_page(
-    game.season.points(),
-    "Evening of day {day} of {day_count}",
-    [("Space", "go on"), ("q", "quit")],
-    (edit page) => {
-      evening_page.draw(edit page, game.season.evenings[day - 1], day, time)
-    },
-  )
+  hints = [("Space", "go on"), ("q", "quit")]
+  show_stage(game, "Evening of day {day} of {day_count}", hints, (edit page) => {
+    evening_page.draw(edit page, game.season.evenings[day - 1], day, time)
+  })
 
   // If this were Enter, holding that key would publish blank forecasts for the rest of the season.
-  if ui.is_pressed(:char(' ')) { advance(edit game) }
+  if ui.is_pressed(:char(' ')) { take_step(edit game, App.advance) }
 }
 
 fn show_reveal(edit game: App, finished: Reveal) {
-  var hints: List<(Str, Str)> = [("N", "new season"), ("q", "quit")]
-  offer_career(edit game, edit hints)
-  show_reveal_pages(finished, edit game.bookmark, hints, game.save_failure)
-  if ui.is_pressed(:char('N')) { advance(edit game) }
-}
-
-// Shows a finished season's three pages, and takes the keys that move around them.
-fn show_reveal_pages(
-  finished: Reveal,
-  edit place: Bookmark,
-  other_hints: [(Str, Str)],
-  save_failure: FsError? = none,
-) {
-  var hints: List<(Str, Str)> = [("Space", "next page")]
-  if place.chapter is :calls { hints.insert(0, ("arrows", "pick a call")) }
-  heading = "{place.chapter.title} ({Int(place.chapter) + 1} of {Chapter.all.size})"
-  show_page(finished.points, heading, hints + other_hints, (edit page) => {
-    match place.chapter {
-      :coastline => coast_page.draw(edit page, finished)
-      :calls => calls_page.draw(edit page, finished, place.beach, place.day)
-      :summary => summary_page.draw(edit page, finished)
-    }
-
-    if save_failure is some(reason) { save_failure_bar(edit page, reason) }
+  place = game.bookmark
+  hints = bookmark_hints(place) + [("N", "new season")] + leaving_hints(game)
+  show_stage(game, reveal_pages.heading(place), hints, (edit page) => {
+    reveal_pages.draw(edit page, finished, place)
   })
 
-  if place.chapter is :calls {
-    if ui.is_pressed(:up) { place.move_beach(-1) }
-    if ui.is_pressed(:down) { place.move_beach(1) }
-    if ui.is_pressed(:left) { place.move_day(-1) }
-    if ui.is_pressed(:right) { place.move_day(1) }
-  }
-
-  if ui.is_pressed(:char(' ')) { place.turn_chapter() }
-}
-
-// In a career, takes c and lists it before the last hint, which is q.
-fn offer_career(edit game: App, edit hints: List<(Str, Str)>) {
-  kept = game.saved else return
-  hints.insert(hints.size - 1, ("c", "career"))
-  if ui.is_pressed(:char('c')) { game.career_list = CareerList.of(kept.career) }
+  bookmark_keys(edit game.bookmark)
+  career_key(edit game)
+  if ui.is_pressed(:char('N')) { take_step(edit game, App.advance) }
 }
 
 fn show_career(edit game: App) {
   points = game.season.points()
   edit list = game.career_list else panic("the career page is open")
   if list.opened is some(past) {
-    show_reveal_pages(past, edit list.bookmark, [("Esc", "back")])
+    show_past_reveal(past, edit list.bookmark)
     if ui.is_pressed(:escape) { list.opened = none }
     return
   }
@@ -214,6 +170,24 @@ fn show_career(edit game: App) {
   if ui.is_pressed(:escape) { game.career_list = none }
 }
 
+fn show_past_reveal(past: Reveal, edit place: Bookmark) {
+  hints = bookmark_hints(place) + [("Esc", "back")]
+  show_page(past.points, reveal_pages.heading(place), hints, (edit page) => {
+    reveal_pages.draw(edit page, past, place)
+  })
+
+  bookmark_keys(edit place)
+}
+
+// Shows the page of the stage that the season is at. That's where a step is tried again, so it says
+// why the last one failed, and the pages that open over it don't.
+fn show_stage(game: App, heading: Str, hints: [(Str, Str)], draw: fn(edit Frame)) {
+  show_page(game.season.points(), heading, hints, (edit page) => {
+    draw(edit page)
+    if game.save_failure is some(reason) { save_failure_bar(edit page, reason) }
+  })
+}
+
 // Shows a page between the title and the keys, in the middle of the window.
 fn show_page(points: Points, heading: Str, hints: [(Str, Str)], draw: fn(edit Frame)) {
   ui.canvas((edit frame) => {
@@ -223,6 +197,32 @@ fn show_page(points: Points, heading: Str, hints: [(Str, Str)], draw: fn(edit Fr
     key_bar(edit page, hints)
     frame.put_frame((frame.columns - page_columns) / 2, (frame.rows - page_rows) / 2, page)
   })
+}
+
+// The last hints of a morning or the reveal.
+fn leaving_hints(game: App) -> List<(Str, Str)> {
+  if game.saved is none { [("q", "quit")] } else { [("c", "career"), ("q", "quit")] }
+}
+
+fn career_key(edit game: App) {
+  kept = game.saved else return
+  if ui.is_pressed(:char('c')) { game.career_list = CareerList.of(kept.career) }
+}
+
+fn bookmark_hints(place: Bookmark) -> List<(Str, Str)> {
+  turn = ("Space", "next page")
+  if place.chapter is :calls { [("arrows", "pick a call"), turn] } else { [turn] }
+}
+
+fn bookmark_keys(edit place: Bookmark) {
+  if place.chapter is :calls {
+    if ui.is_pressed(:up) { place.move_beach(-1) }
+    if ui.is_pressed(:down) { place.move_beach(1) }
+    if ui.is_pressed(:left) { place.move_day(-1) }
+    if ui.is_pressed(:right) { place.move_day(1) }
+  }
+
+  if ui.is_pressed(:char(' ')) { place.turn_chapter() }
 }
 
 fn beach_keys(edit work: Desk) {
