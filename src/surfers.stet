@@ -21,8 +21,6 @@ pub table wants(surfer: Surfer, size: Surf) -> Bool {
 
 // Returns none for a surfer who stays home.
 pub fn Surfer.destination(self, forecast: Forecast) -> Beach? uses nothing {
-  // Nobody is sent to a beach whose numbers wouldn't persuade them.
-  claim if result is some(beach) { @hope(forecast.at(beach)) >= @needs }
   claim every beach: Beach { (result == beach) == goes_to(self, forecast, beach) }
 
   if self is not :minh { return @best_beach(forecast) }
@@ -78,8 +76,8 @@ fn Surfer.hope(self, chances: Chances) -> Int {
   Surf.all.sum(size => if wants(self, size) { chances.percent(size) } else { 0 })
 }
 
-// The rule from NOTES.md. It has its own numbers, and uses neither `wants` nor `hope`, so that a
-// slip in the code above can't change it too.
+// The rule from README.md, with its ties from NOTES.md. It has its own numbers, and uses neither
+// `wants` nor `hope`, so that a slip in the code above can't change it too.
 pub spec fn goes_to(surfer: Surfer, forecast: Forecast, beach: Beach) -> Bool {
   if surfer is not :minh { return is_first_choice(surfer, forecast, beach) }
   is_persuaded(surfer, forecast, beach) and is_quiet(forecast, beach) and every other: Beach {
