@@ -8,7 +8,8 @@ limits src/main.stet
   only src/main may use src/career_folder.SavedCareer.open
   only src/app may use src/career_folder.SavedCareer.publish, src/career_folder.SavedCareer.begin_season
 
-  // Whoever could deal a season again, or play a copy to its end, could show what's hidden.
+  // These keep down the modules that deal a season or play it on. They don't stop a screen from
+  // looking ahead through one that may, such as src/record.stet. That none does is only tested.
   only src/main, src/app may use src/app.App.new, src/app.App.resume
   only src/app, src/record may use src/career.Played.replay
   only src/app, src/career may use src/season.Season.new, src/season.Season.publish

@@ -1,6 +1,6 @@
 // A player who presses the view's keys and reads its screens. The tests that use it are in
-// view_tests/, in a file for each page or rule. Those that need the real main are in
-// sittings.tests.
+// view_tests/, in a file for each page or rule. Those that need the real main are in main.tests
+// and sittings.tests.
 import ./career { Career }
 import ./career_folder { reopened, saved }
 
