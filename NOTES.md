@@ -20,16 +20,14 @@ None.
 14. Which career I get never depends on the folder that I start in.
 
 ## Other rules
+These are the ones that README.md doesn't give.
+
 ### The sea and the surfers
-- Surf is flat below 0.5 m, small below 1 m, good below 2 m, and otherwise wild.
-- The swell that arrives is the shelf buoy's reading on half of all days, and each other buoy's on a quarter. The morning's tide and wind are exact.
 - Shifting sandbanks move each beach's waves by up to 24% either way, afresh each day.
 - Every coast has a beach for each swell direction, each tide and each wind.
-- Shaz needs 40% small, Davo 40% good, Kez 30% wild, and Minh 60% small and good together at a beach that the others aren't going to.
 - If a surfer's best chance is the same at two beaches, they go to the one nearest their home, and then to the western one. Shaz lives at Pavlova Cove, Davo at Dead Ute Bay, Kez at Lost Thong and Minh at Galah Gap.
 
 ### Keys
-- Each morning's table starts at 25% everywhere, which persuades nobody.
 - When a chance is set, those that haven't been typed in that row make up the difference first, and then the one typed longest ago.
 - Backspace goes back a cell, from a beach's first to the last of the beach above. It changes no chance.
 - `h`, `b`, `H` and `B` work only on a morning with no question open, and don't count as typing a chance. They round to the nearest row of whole percents, so a row that's nearly even may not move, and equal chances may end up a point apart. If two sizes have the same claim to a point, it goes to the less likely one when hedging and the likelier one when being bolder, and then to the one on the left. If being bolder would take a chance below 0, that chance stops at 0, and the others share the difference equally. That can move a second favourite toward 25, or past it: 0/60/40/0 becomes 0/63/37/0, and Davo stays home.
@@ -38,11 +36,10 @@ None.
 - Esc with another key less than 50 ms behind it counts as that key with Alt, since terminals send the same bytes.
 
 ### The score and the reveal
-- A visited beach is scored once, however many went, by the Brier score: from -125 to +75, with 0 for an even spread. Points are exact, with up to two decimals, because rounding them would reward shading a number.
-- The true odds are those of someone who knows the beach's habits and reads the same buoys.
+- Points are exact, with up to two decimals, because rounding them would reward shading a number.
 - A call is overconfident if the sizes that it backed most were given at least 25 points more than their true odds. Only a size above 25% counts as backed, and sizes that were backed equally count together. Otherwise it's sound, unless some size is at least 25 points from its true odds, either way. Then it's timid if it was less sure than the true odds, and overconfident if not. Of two rows, the surer has the higher top chance, or in a tie the higher next one.
 - The summary's percentages are rounded down, and a band with no chance at a visited beach reads "not said at a visited beach".
-- A season's share is its score as a percentage of what publishing the true odds would have scored, and a group's is its total over their total. Shares are shown rounded down, so -24.9% is -25%. Rank goes by the share, with steps at 10%, 25%, 40% and 55%.
+- A group of seasons' share is their total score over the true odds' total. Shares are rounded down even below zero, so -24.9% is shown as -25%.
 
 ### A career
 - In practice, a new season takes the next seed. In a career, it takes a random one below a million that the career hasn't had.

@@ -51,6 +51,38 @@ fn expect_refusal(reason: Str) {
   expect disk() == before
 }
 
+test "the first day in README.md runs as it's shown there" with scenarios {
+  steps: List<(Text, List<Text>)> = [
+    (
+      " ",
+      [
+        "Shelf buoy   4.2 m from E  ←  right 50% of days     Shaz needs 40% small",
+        "Bight buoy   3.4 m from E  ←  right 25% of days     Davo needs 40% good",
+        "Strait buoy  3.3 m from E  ←  right 25% of days     Kez  needs 30% wild",
+        "On the coast low tide, wind from S                  Minh needs 60% small+good",
+      ],
+    ),
+    ("1441", ["Cape Drongo     10%     40%     40%     10%  ░░▒▒▒▒▒▒▒▒▓▓▓▓▓▓▓▓██ Shaz, Davo"]),
+    (
+      "\r",
+      [
+        "CALL THE SURF               Evening of day 1 of 28                   Score +21",
+        "It came in at 3.3 m from E, with low tide and wind from S.          Today +21",
+        "Cape Drongo   SMALL 0.6 m    you gave that 40%          +21",
+        "Shaz: Gentle as you like. Even the dads got one.",
+      ],
+    ),
+  ]
+
+  at_home(() => {
+    game = start("--seed 7")
+    for (keys, lines) in steps {
+      press(game, keys, lines[0])
+      for line in lines { expect screen(game).contains(line) }
+    }
+  })
+}
+
 test "after the highest seed, practice goes on to seed 0" with scenarios {
   at_home(() => {
     press(start("--seed 4294967295"), " GyNGy  ", "To replay this season, pass --seed 0 ")
