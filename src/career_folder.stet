@@ -26,9 +26,8 @@ pub fn Refusal.explanation(self) -> Text {
 // copies its state at every key.
 pub type SavedCareer {
   folder: Path,
-  // Tells the folder that was locked from one that's later put in its place. It's none if
-  // the folder was moved away just after it was locked, and then no folder counts as the locked
-  // one.
+  // Tells the folder that was locked from one that's later put in its place. It's none if the
+  // folder was moved away just after it was locked, and then no folder counts as the locked one.
   locked_folder: Stat?,
   pub readonly career: Frozen<Career>,
   own: OwnSaves,
